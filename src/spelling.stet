@@ -1,0 +1,103 @@
+// Guesses a word's sounds from its English spelling.
+import unicode
+import ./sounds { Sound }
+
+// Says that `letters` make `sounds` when they stand between `before` and `after`. The top of
+// spelling_rules.txt explains the notation.
+type Rule { before: Text, letters: Text, after: Text, sounds: List<Sound> }
+
+const rules_file: [u8] = embed "spelling_rules.txt"
+const rules_by_letter: Map<u8, List<Rule>> = read_rules()
+const vowels = ascii_set("aeiouy")
+
+// Endings that leave the vowel before them long, as in make, making and maker.
+const long_endings: List<Text> = ["e", "es", "ed", "er", "ers", "ely", "eful", "ement", "ing", "y"]
+
+// Reads entries such as "a = AH", which are separated by commas or line breaks.
+fn read_entries(file: [u8]) -> List<(Text, List<Sound>)> {
+  text = file.utf8() else panic("the spelling files are UTF-8")
+  var entries = List<(Text, List<Sound>)>()
+  for line in text.lines() {
+    if line.is_blank() or line.starts_with("//") { continue }
+    for entry in line.split(',') {
+      (spelled, some(names)) = entry.cut('=') else panic("each entry has an =")
+      said = sounds.read(names) catch _ { panic("each entry names real sounds") }
+      entries.push((spelled.trim(), said))
+    }
+  }
+
+  entries
+}
+
+fn read_rules() -> Map<u8, List<Rule>> {
+  var rules = Map<u8, List<Rule>>()
+  for (pattern, said) in read_entries(rules_file) {
+    (before, some(rest)) = pattern.cut('[') else panic("each rule has a [")
+    (letters, some(after)) = rest.cut(']') else panic("each rule has a ]")
+    rules.get_or_insert(letters[0], []).push(Rule { before, letters, after, sounds: said })
+  }
+
+  rules
+}
+
+fn fits_letter(symbol: u8, letter: u8) -> Bool {
+  match symbol {
+    'V' => vowels.has(letter)
+    'C' => not vowels.has(letter)
+    'F' => letter is 'e' | 'i' | 'y'
+    else => letter == symbol
+  }
+}
+
+// Whether the letters before position `end` fit the pattern, which is read from right to left.
+fn fits_before(pattern: Str, word: Str, end: Int, first_vowel: Int) -> Bool {
+  var at = end
+  for _, symbol in reverse pattern.bytes {
+    match symbol {
+      '#' => return at == 0
+      '^' => return at <= first_vowel
+      '~' => return at > first_vowel
+      else => if at > 0 and fits_letter(symbol, word[at - 1]) { at -= 1 } else { return false }
+    }
+  }
+
+  true
+}
+
+fn fits_after(pattern: Str, rest: Str) -> Bool {
+  for at, symbol in pattern.bytes {
+    match symbol {
+      '#' => return at == rest.size
+      'E' => return long_endings.any(ending => ending == rest[at..])
+      else => if at >= rest.size or not fits_letter(symbol, rest[at]) { return false }
+    }
+  }
+
+  true
+}
+
+// Sounds out a word that has only the letters a to z.
+fn apply_rules(word: Str) -> List<Sound> {
+  first_vowel = word.find_in(vowels) else word.size
+  var said = List<Sound>(), at = 0
+  while at < word.size {
+    rules = rules_by_letter.get(word[at]) else panic("each letter has rules")
+    rule = rules.first_where(rule => {
+      word[at..].starts_with(rule.letters)
+        and fits_before(rule.before, word, at, first_vowel)
+        and fits_after(rule.after, word[at + rule.letters.size..])
+    }) else panic("each letter's last rule always fits")
+
+    said.extend(rule.sounds)
+    at += rule.letters.size
+  }
+
+  said
+}
+
+// Returns none for a word that has anything but the letters a to z.
+pub fn guess(word: Str) -> List<Sound>? {
+  letters = unicode.lower(word)
+  if not letters.bytes.all(letter => letter is 'a'..='z') { return none }
+  apply_rules(letters)
+}
