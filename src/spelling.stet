@@ -8,10 +8,21 @@ type Rule { before: Text, letters: Text, after: Text, sounds: List<Sound> }
 
 const rules_file: [u8] = embed "spelling_rules.txt"
 const rules_by_letter: Map<u8, List<Rule>> = read_rules()
+const irregular_file: [u8] = embed "irregular_words.txt"
+const irregular_words: Map<Text, List<Sound>> = Map.of_pairs(read_entries(irregular_file))
 const vowels = ascii_set("aeiouy")
 
 // Endings that leave the vowel before them long, as in make, making and maker.
 const long_endings: List<Text> = ["e", "es", "ed", "er", "ers", "ely", "eful", "ement", "ing", "y"]
+
+const contractions: Map<Text, List<Sound>> =
+  Map.of_pairs(read_entries("'s = Z, 'm = M, 'd = D, 'll = L, 're = ER, 've = V, n't = N T"))
+
+const letter_names: Map<Text, List<Sound>> = Map.of_pairs(read_entries("""
+  a = EY, b = B IY, c = S IY, d = D IY, e = IY, f = EH F, g = JH IY, h = EY CH, i = AY, j = JH EY
+  k = K EY, l = EH L, m = EH M, n = EH N, o = OW, p = P IY, q = K Y UW, r = AA R, s = EH S, t = T IY
+  u = Y UW, v = V IY, w = D AH B AH L Y UW, x = EH K S, y = W AY, z = Z IY
+  """))
 
 // Reads entries such as "a = AH", which are separated by commas or line breaks.
 fn read_entries(file: [u8]) -> List<(Text, List<Sound>)> {
@@ -95,9 +106,59 @@ fn apply_rules(word: Str) -> List<Sound> {
   said
 }
 
-// Returns none for a word that has anything but the letters a to z.
-pub fn guess(word: Str) -> List<Sound>? {
-  letters = unicode.lower(word)
-  if not letters.bytes.all(letter => letter is 'a'..='z') { return none }
+// Sounds out a word that has only the letters a to z and apostrophes.
+fn sound_out(word: Str) -> List<Sound> {
+  if irregular_words.get(word) is some(said) { return said }
+  for ending, said in contractions {
+    if word.strip_suffix(ending) is some(stem) { return sound_out_stem(stem) + said }
+  }
+
+  sound_out_stem(word)
+}
+
+fn sound_out_stem(word: Str) -> List<Sound> {
+  if irregular_words.get(word) is some(said) { return said }
+  letters = word.replace("'", "")
+
+  // A single letter is said by its name, and so is each one in a word such as BBC.
+  if letters.size == 1 or letters.find_in(vowels) is none and not is_noise(letters) {
+    return letters.bytes.flat_map(letter => {
+      letter_names.get("{Char(letter)}") else panic("each letter has a name")
+    })
+  }
+
   apply_rules(letters)
+}
+
+// Whether a word with no vowels is drawn out, as in "mmmm" or "brrr".
+fn is_noise(letters: Str) -> Bool {
+  any at in 2..letters.size { letters[at] == letters[at - 1] == letters[at - 2] }
+}
+
+// Punctuation that isn't read aloud, unlike these few signs.
+fn is_silent_mark(c: Char) -> Bool {
+  unicode.category(c).label.starts_with("P") and c is not '%' | '&' | '@' | '#'
+}
+
+// The form in which two spellings of one word are the same: "Don’t!" and "don't" have one key.
+pub fn key(word: Str) -> Text {
+  unicode.name_key(unicode.trim_where(word, is_silent_mark)).replace("’", "'")
+}
+
+// Returns none if the spelling doesn't tell how the word is said, as with digits, signs and other
+// alphabets. Each part of a word such as "mother-in-law" is guessed by itself.
+pub fn guess(word: Str) -> List<Sound>? {
+  var letters = ""
+  for c in unicode.nfkd(key(word)).chars {
+    if c is 'a'..='z' | '\'' {
+      letters.push_char(c)
+    } else if is_silent_mark(c) {
+      letters.push(' ')
+    } else if unicode.category(c) != :nonspacing_mark {  // Accents are left out.
+      return none
+    }
+  }
+
+  said = letters.words().list().flat_map(part => sound_out(part))
+  if said.is_empty() { none } else { said }
 }

@@ -31,11 +31,38 @@ test "a spoken one does, even where it looks silent" {
   expect closures(word) == 1
 }
 
+test "irregular words, contractions and initials" {
+  expect said("one") == "W AH N"
+  expect said("I'm") == "AY M"
+  expect said("Don’t") == "D OW N T"
+  expect said("who's") == "HH UW Z"
+  expect said("couldn't") == "K UH D N T"
+  expect said("BBC") == "B IY B IY S IY"
+  expect said("Mrs.") == "M IH S IH Z"
+  expect said("W") == "D AH B AH L Y UW"
+  expect said("brrr") == "B R R"
+}
+
+test "punctuation and accents aren't heard" {
+  expect said(each("“cat!”", "*CAT*", "'cat'", "cât…")) == "K AE T"
+  expect said("well-made") == "W EH L M EY D"
+  expect key("“Don’t!”") == "don't"
+}
+
+test "nothing is guessed where the spelling doesn't tell" {
+  expect guess(each("1000000", "R2", "%", "R&B", "$", "мама", "...", "")) is none
+}
+
+test "any text is guessed or refused" (word: Text) {
+  if guess(word) is some(found) { expect not found.is_empty() }
+}
+
 type Letter = u8 where 'a' <= it <= 'z'
 
-test "any letters can be guessed, and the lips close only for m, b or p" (letters: List<Letter>) {
+test "the rules fit any letters, and close the lips only for m, b or p" (letters: List<Letter>) {
   word = Text.from_latin1(letters.map(letter => u8(letter)))
-  expect closures(word) <= letters.count(letter => letter is 'm' | 'b' | 'p')
+  closed = apply_rules(word).count(sound => sound is :m | :b | :p)
+  expect closed <= letters.count(letter => letter is 'm' | 'b' | 'p')
 }
 
 test "an m, b or p between vowels is always heard" (before: List<Letter>, after: List<Letter>) {
