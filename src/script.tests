@@ -35,3 +35,42 @@ test "a mistake is reported with its line" {
   expect read("0 1 Mia: a\n0.999 2 b") fails Mistake { line: 2, problem: :overlap(1) }
   expect read("0 1 Mia: a\n0 1 b") fails Mistake { line: 2, problem: :overlap(1) }
 }
+
+fn heard(text: Str) -> List<Text> { read(text)[0].words.map(word => sounds.write(word.sounds)) }
+
+test "a correction applies above and below it, whatever the case and punctuation" {
+  expect heard("0 1 Mia: ZOE!\nsay Zoe = Z OW IY\n1 2 “zoe”\n2 3 Zoe’s")
+    == ["Z OW IY", "Z OW IY", "Z OW IY Z"]
+  expect heard("say 5 = F AY V\n0 1 Mia: 5") == ["F AY V"]
+}
+
+test "a word's own correction beats the script's, for that word alone" {
+  expect heard("say read = R EH D\n0 1 Mia: read = R IY D\n1 2 read") == ["R IY D", "R EH D"]
+}
+
+test "any correction beats the guess" (first: Sound, rest: List<Sound>) {
+  said = sounds.write([first] + rest)
+  word = each("the", "mama", "don't", "42")
+  expect heard("say {word} = {said}\n0 1 Mia: {word}") == [said]
+  expect heard("0 1 Mia: {word} = {said}") == [said]
+}
+
+test "a cast sets the order, and may have faces that never speak" {
+  expect outline("cast Ben, Mr Owl, Mia\n0 1 mia: a\n1 2 Ben: b") == "Ben: b / Mr Owl:  / Mia: a"
+}
+
+test "a mistake in a correction or the cast is reported with its line" {
+  expect read("say Zoe Z OW IY") fails Mistake { line: 1, problem: :bad_correction }
+  expect read("0 1 Mia: hi =") fails Mistake { line: 1, problem: :bad_correction }
+  expect read("say Zoe = Z O") fails Mistake { line: 1, problem: :unknown_sound("O") }
+  expect read("say a = EY\nsay A = AH") fails Mistake { line: 2, problem: :corrected_twice("A") }
+  expect read(each("cast", "cast Mia, mia")) fails Mistake { line: 1, problem: :bad_cast }
+  expect read("0 1 Mia: hi\ncast Mia") fails Mistake { line: 2, problem: :bad_cast }
+  expect read("cast Mia\n0 1 Mai: hi") fails Mistake { line: 2, problem: :not_in_cast("Mai") }
+}
+
+test "a damaged script is read or refused" (position: u16, inserted: Text, removed: u8) {
+  text = "cast Mia, Ben\nsay Zoe = Z OW1 IY\n0 0.5 Mia: Zoe's # note\n0.5 1 up = AH P\n"
+  at = Int(position) % text.size
+  _ = read("{text[..at]}{inserted}{text[min(at + removed, text.size)..]}") catch _ { return }
+}

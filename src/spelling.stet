@@ -162,3 +162,19 @@ pub fn guess(word: Str) -> List<Sound>? {
   said = letters.words().list().flat_map(part => sound_out(part))
   if said.is_empty() { none } else { said }
 }
+
+// Prefers a correction to a guess. Corrections are found by `key`, and one for "Zoe" also covers
+// "Zoe's".
+pub fn pronounce(word: Str, corrections: Map<Text, List<Sound>>) -> List<Sound>? {
+  claim if corrections.get(key(word)) is some(corrected) { result == corrected }
+
+  word_key = key(word)
+  if corrections.get(word_key) is some(corrected) { return corrected }
+  for ending, said in contractions {
+    if word_key.strip_suffix(ending) is some(stem) and corrections.get(stem) is some(corrected) {
+      return corrected + said
+    }
+  }
+
+  guess(word)
+}
