@@ -5,7 +5,7 @@ import ./spelling
 import ./timing { Millis }
 
 pub data Word { text: Text, start: Millis, end: Millis, sounds: List<Sound>, line: Int }
-  where start < end
+  where start < end and not sounds.is_empty()
 
 // A face says its words in order, one at a time.
 pub data Face { name: Text, words: List<Word> }

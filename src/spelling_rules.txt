@@ -22,7 +22,7 @@ s[c]F = , [c]F = S, [c] = K
 [eau] = Y UW, [eigh] = EY, [ear]C = ER, [ear] = IH R, [eer] = IH R, [ee] = IY
 h[ea]d = EH, br[ea]d = EH, [ea]dy = EH, [ea]th = EH, [ea]lth = EH, [ea]sur = EH, [ea] = IY
 [ei] = IY, ~[ey] = IY, [ey] = EY, [ew] = UW, [eu] = UW
-^[e]# = IY, [e]# = , ~t[ed]# = IH D, ~d[ed]# = IH D, ~[ed]# = D
+^[e]# = IY, [e]# = , ~t[ed]# = IH D, ~d[ed]# = IH D, ~p[ed]# = T, ~k[ed]# = T, ~[ed]# = D
 ~s[es]# = IH Z, ~z[es]# = IH Z, ~x[es]# = IH Z, ~c[es]# = IH Z, ~g[es]# = IH Z
 ~ch[es]# = IH Z, ~sh[es]# = IH Z, ~[es]# = Z, ~[e]ly# = , ~[e]ful = , ~[e]ment = , ~[e]less =
 ^[er]e# = IH R, [err] = EH R, ^[er]V = EH R, [er] = ER, [e]Ce# = IY

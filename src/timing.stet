@@ -1,9 +1,22 @@
-// Times in a film.
+// Times in a film, and the frames that they fall on. Frames count from 0.
 
 const longest_film = 24 * 60 * 60 * 1000
 
 // Milliseconds since the film began.
 pub type Millis = Int where 0 <= it <= longest_film
+
+// Frames in each second.
+pub type Fps = Int where 1 <= it <= 120
+
+// The frame that's on screen at this time.
+pub fn frame_at(time: Millis, fps: Fps) -> Size { time * fps / 1000 }
+
+// The frame whose start is nearest to this time. A stretch of time has the frames from the one
+// nearest its start up to, but not including, the one nearest its end.
+pub fn nearest_frame(time: Millis, fps: Fps) -> Size { (time * fps + 500) / 1000 }
+
+// The fewest frames for which a mouth shape can be seen: about a twelfth of a second.
+pub fn hold_frames(fps: Fps) -> Size { max((fps + 6) / 12, 1) }
 
 // Reads a number of seconds, to the nearest millisecond.
 pub fn read_seconds(text: Str) -> Millis? {
@@ -14,6 +27,7 @@ pub fn read_seconds(text: Str) -> Millis? {
 
 pub fn write_seconds(millis: Size) -> Text { "{millis / 1000}.{(millis % 1000).zero_pad(3)}" }
 
+expect [1, 12, 17, 18, 24, 25, 30, 60].map(fps => hold_frames(fps)) == [1, 1, 1, 2, 2, 2, 3, 5]
 expect read_seconds("1.2345678") == 1235
 expect read_seconds("86400") == 86_400_000
 

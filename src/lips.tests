@@ -1,0 +1,80 @@
+// Draws one second of the first face, with a letter for each frame.
+fn drawn(text: Str, fps: Fps) -> Text {
+  mouths(script.read(text)[0], fps, fps).map(shape => letter(shape)).join("")
+}
+
+table letter(shape: Shape) -> Str {
+  :rest   => "."
+  :closed => "M"
+  :open   => "A"
+  :ajar   => "u"
+  :wide   => "E"
+  :round  => "O"
+  :pucker => "W"
+  :teeth  => "S"
+  :bite   => "F"
+  :tongue => "L"
+}
+
+test "a word's shapes fill its frames" { expect drawn("0.2 0.7 Mia: map", 10) == "..MAAAM..." }
+
+test "the mouth keeps its shape through a short pause, and rests in a long one" {
+  expect drawn("0 0.2 Mia: ah\n0.499 0.7 ee", 10) == "AAAAAEE..."
+  expect drawn("0 0.2 Mia: ah\n0.5 0.7 ee", 10) == "AA...EE..."
+}
+
+test "a shape that would flicker merges into the one before" {
+  expect drawn("0 0.2 Mia: ah\n0.2 0.25 ee\n0.25 0.4 ah", 20) == "AAAAAAAA............"
+  expect drawn("0 0.2 Mia: ah\n0.2 0.3 ee\n0.3 0.4 ah", 20) == "AAAAEEAA............"
+}
+
+test "a word that's shorter than a frame still closes the lips" {
+  expect drawn("0 0.31 Mia: ah\n0.31 0.32 up\n0.32 0.6 ee", 10) == "AAAMEE...."
+  expect drawn("0.998 0.999 Mia: up", 10) == ".........M"
+}
+
+test "the sounds that were dropped are reported" {
+  face = script.read("0 0.2 Mia: clapped\n0.2 0.21 me\n0.21 0.5 now")[0]
+  track = mouths(face, 10, 10)
+  expect face.words.map(word => sounds.write(dropped_sounds(word, track, 10)))
+    == ["K L T", "IY", "N"]
+}
+
+type Pause = Int where 0 <= it <= 700
+type Length = Int where 1 <= it <= 600
+type Utterance { pause: Pause, length: Length, first: Sound, rest: List<Sound> }
+
+fn face_saying(speech: [Utterance]) -> Face {
+  var words = List<Word>(), time = 0
+  for next in speech {
+    start = time + next.pause
+    time = start + next.length
+    words.push(Word { text: "", start, end: time, sounds: [next.first] + next.rest, line: 1 })
+  }
+
+  Face { name: "Mia", words }
+}
+
+test "any speech closes, rests and doesn't flicker" (speech: List<Utterance>, fps: Fps) {
+  face = face_saying(speech)
+  frames = ((face.words.last()?.end else 0) / 1000 + 1) * fps
+  track = mouths(face, fps, frames)
+  expect track.size == frames
+
+  for at, word in face.words {
+    if word.sounds.any(sound => sound is :m | :b | :p) {
+      expect track[word.start * fps / 1000..(word.end * fps).ceil_div(1000)].has(:closed)
+    }
+
+    silence_start = if at == 0 { 0 } else { face.words[at - 1].end }
+    if at == 0 or word.start - silence_start >= 300 {
+      for frame in (silence_start * fps).ceil_div(1000)..word.start * fps / 1000 {
+        expect track[frame] == :rest
+      }
+    }
+  }
+
+  for run in track.chunks_by(shape => shape) {
+    expect run[0] is :closed | :rest or F64(run.size) >= (F64(fps) / 12.0).round()
+  }
+}
