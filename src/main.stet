@@ -1,8 +1,10 @@
 // The command line. Only this module reads or writes files.
 import cli
 import io
+import printf
 import system
 import ./film { Film }
+import ./listing
 import ./script
 import ./sheet
 import ./timing { Fps }
@@ -12,10 +14,15 @@ data Options { command: Command }
 
 type Command =
   | animate(script: cli.FileOrDash, Animate)  // write the sheet of poses
+  | sounds(script: cli.FileOrDash, Sounds)    // list each word's sounds, and those that are dropped
 
 data Animate {
   sheet: cli.FileOrDash,  // where to write the CSV sheet, or - to print it
   fps: Fps = 24,          // frames in each second
+}
+
+data Sounds {
+  fps: Fps = 24,  // frames in each second
 }
 
 Options is cli.Cli { command as "COMMAND" }
@@ -50,9 +57,16 @@ fn animate(file: cli.FileOrDash, options: Animate) {
   }
 }
 
+fn list_sounds(file: cli.FileOrDash, options: Sounds) {
+  for line in listing.lines(read_film(file, options.fps)) {
+    Console.print(printf.replace_control_chars(line))
+  }
+}
+
 fn run(command: Command) {
   match command {
     :animate(file, options) => animate(file, options)
+    :sounds(file, options) => list_sounds(file, options)
   }
 }
 

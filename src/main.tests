@@ -63,3 +63,16 @@ test "the script is never overwritten" with scenarios {
     expect read_file("talk") == talk
   })
 }
+
+test "the list of sounds shows what's dropped, and reads back as a script" with scenarios {
+  with_tool(() => {
+    listed = run_command("sounds - --fps 10", input: "0 0.2 Mia: Clap!\n1 2 Ben: me\n2 3 Mia: oh")
+    expect listed.stdout == """
+      0.000 0.200 Mia: Clap! = K L AE P  # drops K L
+      1.000 2.000 Ben: me = M IY
+      2.000 3.000 Mia: oh = OW
+
+      """
+    expect run_command("sounds - --fps 10", input: listed.stdout) == listed
+  })
+}
