@@ -148,8 +148,12 @@ pub fn key(word: Str) -> Text {
 // Returns none if the spelling doesn't tell how the word is said, as with digits, signs and other
 // alphabets. Each part of a word such as "mother-in-law" is guessed by itself.
 pub fn guess(word: Str) -> List<Sound>? {
+  // Unlike a plain e, a final é is heard, as in café.
+  var spelled = key(word)
+  if spelled.strip_suffix("é") is some(stem) { spelled = "{stem}ay" }
+
   var letters = ""
-  for c in unicode.nfkd(key(word)).chars {
+  for c in unicode.nfkd(spelled).chars {
     if c is 'a'..='z' | '\'' {
       letters.push_char(c)
     } else if is_silent_mark(c) {

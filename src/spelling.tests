@@ -18,6 +18,9 @@ test "regular spellings" {
   expect said("wanted") == "W AA N T IH D"
   expect said("boxes") == "B AA K S IH Z"
   expect said("happy") == "HH AE P IY"
+  expect said("signs") == "S AY N Z"
+  expect said("house") == "HH AW S"
+  expect said("question") == "K W EH S CH AH N"
   expect said("knows") == "N OW Z"
 }
 
@@ -40,6 +43,7 @@ test "irregular words, contractions and initials" {
   expect said("BBC") == "B IY B IY S IY"
   expect said("Mrs.") == "M IH S IH Z"
   expect said("W") == "D AH B AH L Y UW"
+  expect said("café").ends_with("F EY")
   expect said("brrr") == "B R R"
 }
 

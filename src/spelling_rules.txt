@@ -30,12 +30,13 @@ h[ea]d = EH, br[ea]d = EH, [ea]dy = EH, [ea]th = EH, [ea]lth = EH, [ea]sur = EH,
 
 [ff] = F, ~[ful] = F AH L, [f] = F
 
-#[gh] = G, [gh] = , #[gn] = N, [gn]# = N, [gg] = G, [gue]# = G, #[gu]V = G
+#[gh] = G, [gh] = , #[gn] = N, [gn]# = N, [gn]s = N, [gg] = G, [gue]# = G, #[gu]V = G
 [g]et = G, [g]iv = G, [g]ir = G, [g]ift = G, [g]F = JH, [g] = G
 
 #[h]our = , #[h]onest = , #[h]ono = , [h]V = HH, [h] =
 
-[igh] = AY, [i]gn# = AY, ^[i]nd# = AY, [i]ld = AY, ^[ie]# = AY, ^[ie]d# = AY, ^[ie]s# = AY
+[igh] = AY, [i]gn# = AY, [i]gns = AY, ^[i]nd# = AY, [i]ld# = AY, ^[ie]# = AY
+^[ie]d# = AY, ^[ie]s# = AY
 [i]x = IH, [ier] = IY ER, [ie] = IY, [ir]E = AY ER, [ir] = ER, [ique] = IY K, ~[i]ng = IH
 ~[i]ve# = IH, ~[i]ce# = IH, ~[i]ty = IH, ~[i]ly = IH, [i]CE = AY, ^[i]V = AY, [i]V = IY
 ^[i]# = AY, [i]# = IY, [i] = IH
@@ -66,10 +67,11 @@ w[or]C = ER, ~[or]# = ER, [orr] = AA R, [or] = AO R, [o]ld = OW, [o]st# = OW, [o
 
 [rr] = R, [rh] = R, [r] = R
 
-[sh] = SH, [ssion] = SH AH N, V[sion] = ZH AH N, [sion] = SH AH N, V[sure] = ZH ER, [ss] = S
+ou[se]# = S, [sh] = SH, [ssion] = SH AH N, V[sion] = ZH AH N, [sion] = SH AH N, V[sure] = ZH ER, [ss] = S
 [st]le = S, [st]en# = S, V[s]V = Z, p[s] = S, t[s] = S, k[s] = S, f[s] = S, u[s]# = S, [s]# = Z
 [s] = S
 
+s[tion] = CH AH N
 [tion] = SH AH N, ~[ti]a = SH, ~[ti]ou = SH, ~[ture] = CH ER, [tch] = CH, V[th]er = DH, [th] = TH
 [tt] = T, [t] = T
 
