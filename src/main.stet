@@ -5,6 +5,7 @@ import printf
 import system
 import ./film { Film }
 import ./listing
+import ./picture
 import ./script
 import ./sheet
 import ./timing { Fps }
@@ -13,13 +14,14 @@ import ./timing { Fps }
 data Options { command: Command }
 
 type Command =
-  | animate(script: cli.FileOrDash, Animate)  // write the sheet of poses
+  | animate(script: cli.FileOrDash, Animate)  // write the picture, the sheet or both
   | sounds(script: cli.FileOrDash, Sounds)    // list each word's sounds, and those that are dropped
 
 data Animate {
-  sheet: cli.FileOrDash,  // where to write the CSV sheet, or - to print it
-  fps: Fps = 24,          // frames in each second
-}
+  svg: cli.FileOrDash?,    // where to write the animated SVG, or - to print it
+  sheet: cli.FileOrDash?,  // where to write the CSV sheet, or - to print it
+  fps: Fps = 24,           // frames in each second
+} where svg is not none or sheet is not none, "give --svg, --sheet or both"
 
 data Sounds {
   fps: Fps = 24,  // frames in each second
@@ -49,12 +51,31 @@ fn is_same_file(first: cli.FileOrDash, second: cli.FileOrDash) -> Bool {
   io.is_same_file(a, b) catch e { fail Failure.bad_file("{e}") }
 }
 
-fn animate(file: cli.FileOrDash, options: Animate) {
-  if is_same_file(file, options.sheet) { fail Failure.bad_file("that would overwrite the script") }
-  made = read_film(file, options.fps)
-  io.save_or_print(options.sheet.path(), add => sheet.write(made, add)) catch e {
-    fail Failure.not_written("{e}")
+fn write(file: cli.FileOrDash, fill: fn(fn([u8]) fails io.Error) fails io.Error) {
+  io.save_or_print(file.path(), fill) catch e { fail Failure.not_written("{e}") }
+}
+
+fn refuse_shared_output(options: Animate) {
+  (some(svg), some(csv)) = (options.svg, options.sheet) else return
+  if svg.text() == csv.text() or is_same_file(svg, csv) {
+    fail Failure.bad_file("--svg and --sheet have to go to different places")
   }
+}
+
+fn animate(file: cli.FileOrDash, options: Animate) {
+  for output in [options.svg, options.sheet] {
+    if output is some(named) and is_same_file(file, named) {
+      fail Failure.bad_file("that would overwrite the script")
+    }
+  }
+
+  refuse_shared_output(options)
+  made = read_film(file, options.fps)
+  if options.svg is some(svg) { write(svg, add => add(picture.draw(made))) }
+
+  // Two names for one new file can only be recognized once it exists.
+  refuse_shared_output(options)
+  if options.sheet is some(csv) { write(csv, add => sheet.write(made, add)) }
 }
 
 fn list_sounds(file: cli.FileOrDash, options: Sounds) {

@@ -52,13 +52,14 @@ test "a bad command line exits with 2, and lost output with 3" with scenarios {
   with_tool(() => {
     expect run_command("animate x --sheet out") == refusal(2, "\"x\": no such file or folder")
     expect run_command("animate talk --sheet out --fps 0").exit_code == 2
+    expect run_command("animate talk").exit_code == 2
     expect run_command("animate talk --sheet no/out").exit_code == 3
   })
 }
 
 test "the script is never overwritten" with scenarios {
   with_tool(() => {
-    expect run_command("animate talk --sheet ./talk")
+    expect run_command("animate talk {each("--svg", "--sheet")} ./talk")
       == refusal(2, "that would overwrite the script")
     expect read_file("talk") == talk
   })
@@ -74,5 +75,20 @@ test "the list of sounds shows what's dropped, and reads back as a script" with 
 
       """
     expect run_command("sounds - --fps 10", input: listed.stdout) == listed
+  })
+}
+
+test "the sheet never overwrites the picture" with scenarios {
+  outputs = each("--svg - --sheet -", "--svg out --sheet out", "--svg out --sheet ./out")
+  with_tool(() => {
+    expect run_command("animate talk {outputs}")
+      == refusal(2, "--svg and --sheet have to go to different places")
+  })
+}
+
+test "a name can't add markup to the picture" with scenarios {
+  with_tool(() => {
+    svg = run_command("animate - --svg -", input: "0 1 <script>&: hi").stdout
+    expect svg.contains("&lt;script&gt;&amp;") and not svg.contains("<script")
   })
 }

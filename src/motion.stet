@@ -1,0 +1,12 @@
+// SVG's animation elements. The markup library won't fill in their attributes, so they're written
+// unescaped. That's safe only because this module takes nothing but numbers.
+import markup
+
+// Moves its parent to each of the places in turn, for an equal time each, and then starts again.
+pub fn through(places: [(Int, Int)], seconds: Size) -> Html {
+  values = places.map(((x, y)) => "{x} {y}").join(";")
+  markup.any_html("""
+    <animateTransform attributeName="transform" type="translate" calcMode="discrete"
+      dur="{seconds}s" repeatCount="indefinite" values="{values}"/>
+    """)
+}

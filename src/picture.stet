@@ -1,0 +1,68 @@
+// Draws a film as an SVG that plays by itself, with no script.
+import markup
+import ./art
+import ./film { Actor, Film, Pose }
+import ./motion
+import ./sounds { Shape }
+
+const face_width = 280
+const height = 500
+const cell_height = 100
+
+// Moves `content` to a new place on each frame. The SVG has a value for every frame, so a player
+// shows the same frames as the sheet lists.
+fn moving(content: Html, poses: [Pose], seconds: Size, place: fn(Pose) -> (Int, Int)) -> Html {
+  places = poses.map(pose => place(pose))
+  (x, y) = places[0]  // A viewer that can't animate shows the first frame.
+  """
+    <g transform="translate({x} {y})">{motion.through(places, seconds)}{content}</g>
+    """
+}
+
+// Shows one of the named drawings on each frame. They're stacked in a strip that slides behind a
+// window one cell high, so two of them can never show at once.
+fn one_of(drawings: [(Text, Html)], poses: [Pose], seconds: Size, choose: fn(Pose) -> Int) -> Html {
+  var cells = List<Html>()
+  for at, (name, drawing) in drawings {
+    cells.push("<g class='{name}' transform='translate(0 {at * cell_height})'>{drawing}</g>\n")
+  }
+
+  strip = moving(Html.join(cells), poses, seconds, pose => (0, -choose(pose) * cell_height))
+  "<g clip-path='url(#window)'>{strip}</g>"
+}
+
+fn draw_actor(actor: Actor, place: Size, seconds: Size) -> Html {
+  mouths = Shape.all.map(shape => ("{shape.name}", art.mouth(shape)))
+  mouth = one_of(mouths, actor.poses, seconds, pose => Int(pose.mouth))
+  """
+    <g class="face" transform="translate({place * face_width + face_width / 2} 250)">
+    {art.head(art.look(place))}
+    {art.nose_and_cheeks()}
+    <g transform="translate(0 -14)">{art.eye_whites()}{art.pupils()}</g>
+    <g transform="translate(0 -44)">{art.brows()}</g>
+    <g class="mouth" transform="translate(0 54)">{mouth}</g>
+    <text y="233" fill="#fff" stroke="none" font-weight="bold">{actor.face.name}</text>
+    </g>
+    """
+}
+
+pub fn draw(shown: Film) -> Text {
+  width = shown.actors.size * face_width
+  var actors = List<Html>()
+  for place, actor in shown.actors { actors.push(draw_actor(actor, place, shown.seconds)) }
+  svg: Html = """
+    <svg xmlns="http://www.w3.org/2000/svg" viewBox="0 0 {width} {height}"
+      font-family="sans-serif" font-size="22" text-anchor="middle">
+    <clipPath id="window">
+      <rect x="-60" y="{-cell_height / 2}" width="120" height="{cell_height}"/>
+    </clipPath>
+    <rect width="{width}" height="{height}" fill="#d8eef5"/>
+    <rect y="450" width="{width}" height="50" fill="#3b5568"/>
+    <g stroke="#33262b" stroke-width="4" stroke-linecap="round" stroke-linejoin="round">
+    {actors}
+    </g>
+    </svg>
+
+    """
+  svg.xml()
+}
