@@ -1,5 +1,6 @@
 // The drawings. Each part of a face is drawn around the point (0, 0), with y running downward.
 import markup
+import ./expression { Eyes }
 import ./sounds { Shape }
 
 // Each mouth fits within 60 units to either side, and 45 above and below.
@@ -144,6 +145,20 @@ pub fn pupils() -> Html {
       <circle cx="33" cy="1" r="9" fill="#33262b"/><circle cx="36" cy="-2" r="3" fill="#fff"/>
     </g>
     """
+}
+
+// The lids cover the whites and the pupils, and take their color from the group around them.
+pub fn lids(eyes: Eyes) -> Html {
+  match eyes {
+    :open => ""
+    :half => """
+      <path d="M-52 1A19 21 0 0 1-14 1ZM52 1A19 21 0 0 0 14 1Z" stroke-width="3"/>
+      """
+    :shut => """
+      <g stroke="none"><circle cx="-33" r="23"/><circle cx="33" r="23"/></g>
+      <path d="M-51 2Q-33 16-15 2M51 2Q33 16 15 2" fill="none"/>
+      """
+  }
 }
 
 pub fn brows() -> Html {

@@ -1,12 +1,11 @@
 // Poses every face on every frame. The sheet and the picture are both made from this.
+import ./expression { Brows, Eyes }
 import ./lips
 import ./script { Face }
 import ./sounds { Shape }
-import ./timing { Fps }
+import ./timing { Fps, closing_pause }
 
-const closing_pause = 500  // milliseconds
-
-pub data Pose { mouth: Shape }
+pub data Pose { mouth: Shape, eyes: Eyes, brows: Brows }
 
 // A face, and its pose on each frame.
 pub data Actor { face: Face, poses: List<Pose> }
@@ -29,9 +28,13 @@ pub fn make(faces: [Face], fps: Fps) -> Film {
   seconds = length_in_seconds(faces)
   frames = seconds * fps
   var actors = List<Actor>()
-  for face in faces {
+  for place, face in faces {
     mouths = lips.mouths(face, fps, frames)
-    actors.push(Actor { face, poses: mouths.map(mouth => Pose { mouth }) })
+    eyes = expression.blinks(place, fps, frames)
+    brows = expression.brows(face.words, fps, frames)
+    poses =
+      List.filled_by(frames, at => Pose { mouth: mouths[at], eyes: eyes[at], brows: brows[at] })
+    actors.push(Actor { face, poses })
   }
 
   Film { fps, seconds, actors }

@@ -15,15 +15,15 @@ test "the sheet has a row for each face on each frame" with scenarios {
   with_tool(() => {
     expect run_command("animate talk --sheet out --fps 2") == CommandResult {}
     expect read_file("out") == """
-      frame,seconds,face,mouth
-      0,0.000,Mia,closed
-      0,0.000,Ben,rest
-      1,0.500,Mia,rest
-      1,0.500,Ben,round
-      2,1.000,Mia,rest
-      2,1.000,Ben,rest
-      3,1.500,Mia,rest
-      3,1.500,Ben,rest
+      frame,seconds,face,mouth,eyes,brows
+      0,0.000,Mia,closed,open,raised
+      0,0.000,Ben,rest,open,level
+      1,0.500,Mia,rest,open,raised
+      1,0.500,Ben,round,open,raised
+      2,1.000,Mia,rest,open,level
+      2,1.000,Ben,rest,open,raised
+      3,1.500,Mia,rest,open,level
+      3,1.500,Ben,rest,open,level
 
       """
   })

@@ -1,6 +1,7 @@
 // Draws a film as an SVG that plays by itself, with no script.
 import markup
 import ./art
+import ./expression { Eyes }
 import ./film { Actor, Film, Pose }
 import ./motion
 import ./sounds { Shape }
@@ -34,12 +35,22 @@ fn one_of(drawings: [(Text, Html)], poses: [Pose], seconds: Size, choose: fn(Pos
 fn draw_actor(actor: Actor, place: Size, seconds: Size) -> Html {
   mouths = Shape.all.map(shape => ("{shape.name}", art.mouth(shape)))
   mouth = one_of(mouths, actor.poses, seconds, pose => Int(pose.mouth))
+  all_lids = Eyes.all.map(eyes => ("{eyes.name}", art.lids(eyes)))
+  lids = one_of(all_lids, actor.poses, seconds, pose => Int(pose.eyes))
+  brows = moving(
+    art.brows(),
+    actor.poses,
+    seconds,
+    pose => (0, if pose.brows == :raised { -12 } else { 0 }),
+  )
+  look = art.look(place)
   """
     <g class="face" transform="translate({place * face_width + face_width / 2} 250)">
-    {art.head(art.look(place))}
+    {art.head(look)}
     {art.nose_and_cheeks()}
     <g transform="translate(0 -14)">{art.eye_whites()}{art.pupils()}</g>
-    <g transform="translate(0 -44)">{art.brows()}</g>
+    <g class="eyes" transform="translate(0 -14)" fill="{look.skin}">{lids}</g>
+    <g class="brows" transform="translate(0 -44)">{brows}</g>
     <g class="mouth" transform="translate(0 54)">{mouth}</g>
     <text y="233" fill="#fff" stroke="none" font-weight="bold">{actor.face.name}</text>
     </g>

@@ -8,12 +8,19 @@ pub fn write<E>(shown: Film, add: fn([u8]) fails E) {
 
   // Without a byte-order mark, Excel garbles a name such as Zoë.
   if shown.actors.any(actor => not actor.face.name.is_ascii()) { add("\u{feff}") }
-  writer.write_row(["frame", "seconds", "face", "mouth"])
+  writer.write_row(["frame", "seconds", "face", "mouth", "eyes", "brows"])
   for frame in 0..shown.frames() {
     seconds = timing.write_seconds(frame * 1000 / shown.fps)
     for actor in shown.actors {
       pose = actor.poses[frame]
-      writer.write_row(["{frame}", seconds, actor.face.name, pose.mouth.name])
+      writer.write_row([
+        "{frame}",
+        seconds,
+        actor.face.name,
+        pose.mouth.name,
+        pose.eyes.name,
+        pose.brows.name,
+      ])
     }
 
     add(writer.take_text())

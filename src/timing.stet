@@ -1,9 +1,15 @@
 // Times in a film, and the frames that they fall on. Frames count from 0.
 
-const longest_film = 24 * 60 * 60 * 1000
+const latest_word = 24 * 60 * 60 * 1000
 
 // Milliseconds since the film began.
-pub type Millis = Int where 0 <= it <= longest_film
+pub type Millis = Int where 0 <= it <= latest_word
+
+// A gesture may outlast the last word by this many milliseconds, and so the film does too.
+pub const closing_pause = 500
+
+// A time that may fall in the closing pause.
+pub type FilmMillis = Int where 0 <= it <= latest_word + closing_pause
 
 // Frames in each second.
 pub type Fps = Int where 1 <= it <= 120
@@ -13,7 +19,7 @@ pub fn frame_at(time: Millis, fps: Fps) -> Size { time * fps / 1000 }
 
 // The frame whose start is nearest to this time. A stretch of time has the frames from the one
 // nearest its start up to, but not including, the one nearest its end.
-pub fn nearest_frame(time: Millis, fps: Fps) -> Size { (time * fps + 500) / 1000 }
+pub fn nearest_frame(time: FilmMillis, fps: Fps) -> Size { (time * fps + 500) / 1000 }
 
 // The fewest frames for which a mouth shape can be seen: about a twelfth of a second.
 pub fn hold_frames(fps: Fps) -> Size { max((fps + 6) / 12, 1) }

@@ -25,7 +25,6 @@ def drawings_shown(part, fps):
     shown = []
     for x, y in values:
         [cell] = strip.findall(f"{{*}}g[@transform='translate({-x} {-y})']")
-        assert len(cell) > 0
         shown.append(cell.get("class"))
     return shown
 
@@ -42,3 +41,7 @@ for fps in (1, 12, 24, 25, 120):
         assert [int(row["frame"]) for row in own] == list(range(15 * fps))
         [mouth] = face.findall(".//*[@class='mouth']")
         assert drawings_shown(mouth, fps) == [row["mouth"] for row in own]
+        assert all(len(cell) > 0 for cell in mouth.findall(".//{*}g[@class]"))
+        assert drawings_shown(face.find(".//*[@class='eyes']"), fps) == [row["eyes"] for row in own]
+        _, brows = places(face.find(".//*[@class='brows']"), fps)
+        assert ["raised" if y < 0 else "level" for _, y in brows] == [row["brows"] for row in own]
