@@ -1,11 +1,12 @@
 // Poses every face on every frame. The sheet and the picture are both made from this.
 import ./expression { Brows, Eyes }
+import ./glances { Gaze }
 import ./lips
 import ./script { Face }
 import ./sounds { Shape }
 import ./timing { Fps, closing_pause }
 
-pub data Pose { mouth: Shape, eyes: Eyes, brows: Brows }
+pub data Pose { mouth: Shape, eyes: Eyes, brows: Brows, gaze: Gaze }
 
 // A face, and its pose on each frame.
 pub data Actor { face: Face, poses: List<Pose> }
@@ -27,13 +28,19 @@ fn length_in_seconds(faces: [Face]) -> Size {
 pub fn make(faces: [Face], fps: Fps) -> Film {
   seconds = length_in_seconds(faces)
   frames = seconds * fps
+  focus = glances.focus(faces, fps, frames)
   var actors = List<Actor>()
   for place, face in faces {
     mouths = lips.mouths(face, fps, frames)
     eyes = expression.blinks(place, fps, frames)
     brows = expression.brows(face.words, fps, frames)
-    poses =
-      List.filled_by(frames, at => Pose { mouth: mouths[at], eyes: eyes[at], brows: brows[at] })
+    poses = List.filled_by(frames, at => Pose {
+      mouth: mouths[at],
+      eyes: eyes[at],
+      brows: brows[at],
+      gaze: glances.gaze(place, focus[at]),
+    })
+
     actors.push(Actor { face, poses })
   }
 

@@ -15,15 +15,15 @@ test "the sheet has a row for each face on each frame" with scenarios {
   with_tool(() => {
     expect run_command("animate talk --sheet out --fps 2") == CommandResult {}
     expect read_file("out") == """
-      frame,seconds,face,mouth,eyes,brows
-      0,0.000,Mia,closed,open,raised
-      0,0.000,Ben,rest,open,level
-      1,0.500,Mia,rest,open,raised
-      1,0.500,Ben,round,open,raised
-      2,1.000,Mia,rest,open,level
-      2,1.000,Ben,rest,open,raised
-      3,1.500,Mia,rest,open,level
-      3,1.500,Ben,rest,open,level
+      frame,seconds,face,mouth,eyes,brows,gaze
+      0,0.000,Mia,closed,open,raised,right
+      0,0.000,Ben,rest,open,level,left
+      1,0.500,Mia,rest,open,raised,right
+      1,0.500,Ben,round,open,raised,left
+      2,1.000,Mia,rest,open,level,right
+      2,1.000,Ben,rest,open,raised,left
+      3,1.500,Mia,rest,open,level,ahead
+      3,1.500,Ben,rest,open,level,ahead
 
       """
   })

@@ -32,26 +32,33 @@ fn one_of(drawings: [(Text, Html)], poses: [Pose], seconds: Size, choose: fn(Pos
   "<g clip-path='url(#window)'>{strip}</g>"
 }
 
-fn draw_actor(actor: Actor, place: Size, seconds: Size) -> Html {
-  mouths = Shape.all.map(shape => ("{shape.name}", art.mouth(shape)))
-  mouth = one_of(mouths, actor.poses, seconds, pose => Int(pose.mouth))
+fn features(poses: [Pose], skin: Str, seconds: Size) -> Html {
+  all_mouths = Shape.all.map(shape => ("{shape.name}", art.mouth(shape)))
   all_lids = Eyes.all.map(eyes => ("{eyes.name}", art.lids(eyes)))
-  lids = one_of(all_lids, actor.poses, seconds, pose => Int(pose.eyes))
-  brows = moving(
-    art.brows(),
-    actor.poses,
-    seconds,
-    pose => (0, if pose.brows == :raised { -12 } else { 0 }),
-  )
+  mouth = one_of(all_mouths, poses, seconds, pose => Int(pose.mouth))
+  lids = one_of(all_lids, poses, seconds, pose => Int(pose.eyes))
+  pupils = moving(art.pupils(), poses, seconds, pose => (8 * pose.gaze.direction, 0))
+  brows =
+    moving(art.brows(), poses, seconds, pose => (0, if pose.brows == :raised { -12 } else { 0 }))
+  """
+    {art.nose_and_cheeks()}
+    <g class="gaze" transform="translate(0 -14)">{art.eye_whites()}{pupils}</g>
+    <g class="eyes" transform="translate(0 -14)" fill="{skin}">{lids}</g>
+    <g class="brows" transform="translate(0 -44)">{brows}</g>
+    <g class="mouth" transform="translate(0 54)">{mouth}</g>
+    """
+}
+
+fn draw_actor(actor: Actor, place: Size, seconds: Size) -> Html {
   look = art.look(place)
+  face = features(actor.poses, look.skin, seconds)
+
+  // Sliding all the features sideways makes the head seem to turn.
+  turning = moving(face, actor.poses, seconds, pose => (9 * pose.gaze.direction, 0))
   """
     <g class="face" transform="translate({place * face_width + face_width / 2} 250)">
     {art.head(look)}
-    {art.nose_and_cheeks()}
-    <g transform="translate(0 -14)">{art.eye_whites()}{art.pupils()}</g>
-    <g class="eyes" transform="translate(0 -14)" fill="{look.skin}">{lids}</g>
-    <g class="brows" transform="translate(0 -44)">{brows}</g>
-    <g class="mouth" transform="translate(0 54)">{mouth}</g>
+    {turning}
     <text y="233" fill="#fff" stroke="none" font-weight="bold">{actor.face.name}</text>
     </g>
     """

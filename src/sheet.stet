@@ -8,7 +8,7 @@ pub fn write<E>(shown: Film, add: fn([u8]) fails E) {
 
   // Without a byte-order mark, Excel garbles a name such as Zoë.
   if shown.actors.any(actor => not actor.face.name.is_ascii()) { add("\u{feff}") }
-  writer.write_row(["frame", "seconds", "face", "mouth", "eyes", "brows"])
+  writer.write_row(["frame", "seconds", "face", "mouth", "eyes", "brows", "gaze"])
   for frame in 0..shown.frames() {
     seconds = timing.write_seconds(frame * 1000 / shown.fps)
     for actor in shown.actors {
@@ -20,6 +20,7 @@ pub fn write<E>(shown: Film, add: fn([u8]) fails E) {
         pose.mouth.name,
         pose.eyes.name,
         pose.brows.name,
+        pose.gaze.name,
       ])
     }
 

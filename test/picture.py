@@ -45,3 +45,6 @@ for fps in (1, 12, 24, 25, 120):
         assert drawings_shown(face.find(".//*[@class='eyes']"), fps) == [row["eyes"] for row in own]
         _, brows = places(face.find(".//*[@class='brows']"), fps)
         assert ["raised" if y < 0 else "level" for _, y in brows] == [row["brows"] for row in own]
+        _, pupils = places(face.find(".//*[@class='gaze']"), fps)
+        gazes = ["left" if x < 0 else "right" if x > 0 else "ahead" for x, _ in pupils]
+        assert gazes == [row["gaze"] for row in own]
