@@ -164,3 +164,11 @@ pub fn lids(eyes: Eyes) -> Html {
 pub fn brows() -> Html {
   `<path d="M-50 2Q-35-6-19-1M50 2Q35-6 19-1" fill="none" stroke-width="5"/>`
 }
+
+pub fn balloon(text: Str, font_size: Int) -> Html {
+  """
+    <path d="M-114-34H114Q134-34 134-14V0Q134 20 114 20H62L38 42L42 20H-114Q-134 20-134 0V-14
+      Q-134-34-114-34Z" fill="#fff" stroke-width="3"/>
+    <text fill="#33262b" stroke="none" font-size="{font_size}">{text}</text>
+    """
+}

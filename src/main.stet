@@ -21,6 +21,7 @@ data Animate {
   svg: cli.FileOrDash?,    // where to write the animated SVG, or - to print it
   sheet: cli.FileOrDash?,  // where to write the CSV sheet, or - to print it
   fps: Fps = 24,           // frames in each second
+  no_captions: Bool,       // leave the speech balloons out of the SVG
 } where svg is not none or sheet is not none, "give --svg, --sheet or both"
 
 data Sounds {
@@ -71,7 +72,9 @@ fn animate(file: cli.FileOrDash, options: Animate) {
 
   refuse_shared_output(options)
   made = read_film(file, options.fps)
-  if options.svg is some(svg) { write(svg, add => add(picture.draw(made))) }
+  if options.svg is some(svg) {
+    write(svg, add => add(picture.draw(made, has_captions: not options.no_captions)))
+  }
 
   // Two names for one new file can only be recognized once it exists.
   refuse_shared_output(options)

@@ -15,15 +15,15 @@ test "the sheet has a row for each face on each frame" with scenarios {
   with_tool(() => {
     expect run_command("animate talk --sheet out --fps 2") == CommandResult {}
     expect read_file("out") == """
-      frame,seconds,face,mouth,eyes,brows,gaze
-      0,0.000,Mia,closed,open,raised,right
-      0,0.000,Ben,rest,open,level,left
-      1,0.500,Mia,rest,open,raised,right
-      1,0.500,Ben,round,open,raised,left
-      2,1.000,Mia,rest,open,level,right
-      2,1.000,Ben,rest,open,raised,left
-      3,1.500,Mia,rest,open,level,ahead
-      3,1.500,Ben,rest,open,level,ahead
+      frame,seconds,face,mouth,eyes,brows,gaze,word
+      0,0.000,Mia,closed,open,raised,right,me
+      0,0.000,Ben,rest,open,level,left,
+      1,0.500,Mia,rest,open,raised,right,
+      1,0.500,Ben,round,open,raised,left,oh
+      2,1.000,Mia,rest,open,level,right,
+      2,1.000,Ben,rest,open,raised,left,
+      3,1.500,Mia,rest,open,level,ahead,
+      3,1.500,Ben,rest,open,level,ahead,
 
       """
   })
@@ -86,9 +86,19 @@ test "the sheet never overwrites the picture" with scenarios {
   })
 }
 
-test "a name can't add markup to the picture" with scenarios {
+test "a name or a word can't add markup to the picture" with scenarios {
   with_tool(() => {
-    svg = run_command("animate - --svg -", input: "0 1 <script>&: hi").stdout
+    svg = run_command(
+      "animate - --svg -",
+      input: each("0 1 <script>&: hi", "0 1 Mia: <script>& = M"),
+    ).stdout
     expect svg.contains("&lt;script&gt;&amp;") and not svg.contains("<script")
+  })
+}
+
+test "the speech balloons can be left out" with scenarios {
+  with_tool(() => {
+    expect run_command("animate talk --svg -").stdout.contains(">oh</text>")
+    expect not run_command("animate talk --svg - --no-captions").stdout.contains(">oh</text>")
   })
 }

@@ -1,6 +1,8 @@
 // Draws a film as an SVG that plays by itself, with no script.
 import markup
+import unicode
 import ./art
+import ./captions
 import ./expression { Eyes }
 import ./film { Actor, Film, Pose }
 import ./motion
@@ -12,7 +14,7 @@ const cell_height = 100
 
 // Moves `content` to a new place on each frame. The SVG has a value for every frame, so a player
 // shows the same frames as the sheet lists.
-fn moving(content: Html, poses: [Pose], seconds: Size, place: fn(Pose) -> (Int, Int)) -> Html {
+fn moving<T>(content: Html, poses: [T], seconds: Size, place: fn(T) -> (Int, Int)) -> Html {
   places = poses.map(pose => place(pose))
   (x, y) = places[0]  // A viewer that can't animate shows the first frame.
   """
@@ -22,7 +24,7 @@ fn moving(content: Html, poses: [Pose], seconds: Size, place: fn(Pose) -> (Int, 
 
 // Shows one of the named drawings on each frame. They're stacked in a strip that slides behind a
 // window one cell high, so two of them can never show at once.
-fn one_of(drawings: [(Text, Html)], poses: [Pose], seconds: Size, choose: fn(Pose) -> Int) -> Html {
+fn one_of<T>(drawings: [(Text, Html)], poses: [T], seconds: Size, choose: fn(T) -> Int) -> Html {
   var cells = List<Html>()
   for at, (name, drawing) in drawings {
     cells.push("<g class='{name}' transform='translate(0 {at * cell_height})'>{drawing}</g>\n")
@@ -49,7 +51,25 @@ fn features(poses: [Pose], skin: Str, seconds: Size) -> Html {
     """
 }
 
-fn draw_actor(actor: Actor, place: Size, seconds: Size) -> Html {
+// The size of letters at which this text fits above or below a face.
+fn font_size(text: Str) -> Int { min(22, 420 / max(unicode.display_width(text), 1)) }
+
+fn balloons(actor: Actor, shown: Film) -> Html {
+  all = captions.group(actor.face.words)
+  var drawings = List<(Text, Html)>()
+  for caption in all {
+    drawings.push(("balloon", art.balloon(caption.text, font_size(caption.text))))
+  }
+
+  drawings.push(("silent", ""))
+  showing = captions.showing(all, shown.fps, shown.frames())
+  one_of(drawings, showing, shown.seconds, caption => caption else all.size)
+}
+
+fn draw_actor(shown: Film, place: Size, has_captions: Bool) -> Html {
+  actor = shown.actors[place]
+  seconds = shown.seconds
+  words: Html = if has_captions { balloons(actor, shown) } else { "" }
   look = art.look(place)
   face = features(actor.poses, look.skin, seconds)
 
@@ -59,20 +79,21 @@ fn draw_actor(actor: Actor, place: Size, seconds: Size) -> Html {
     <g class="face" transform="translate({place * face_width + face_width / 2} 250)">
     {art.head(look)}
     {turning}
-    <text y="233" fill="#fff" stroke="none" font-weight="bold">{actor.face.name}</text>
+    <g class="words" transform="translate(0 -185)">{words}</g>
+    <text y="233" fill="#fff" stroke="none" font-weight="bold"
+      font-size="{font_size(actor.face.name)}">{actor.face.name}</text>
     </g>
     """
 }
 
-pub fn draw(shown: Film) -> Text {
+pub fn draw(shown: Film, has_captions: Bool) -> Text {
   width = shown.actors.size * face_width
-  var actors = List<Html>()
-  for place, actor in shown.actors { actors.push(draw_actor(actor, place, shown.seconds)) }
+  actors = List.filled_by(shown.actors.size, place => draw_actor(shown, place, has_captions))
   svg: Html = """
     <svg xmlns="http://www.w3.org/2000/svg" viewBox="0 0 {width} {height}"
-      font-family="sans-serif" font-size="22" text-anchor="middle">
+      font-family="sans-serif" text-anchor="middle">
     <clipPath id="window">
-      <rect x="-60" y="{-cell_height / 2}" width="120" height="{cell_height}"/>
+      <rect x="{-face_width / 2}" y="{-cell_height / 2}" width="{face_width}" height="{cell_height}"/>
     </clipPath>
     <rect width="{width}" height="{height}" fill="#d8eef5"/>
     <rect y="450" width="{width}" height="50" fill="#3b5568"/>
