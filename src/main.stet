@@ -3,6 +3,7 @@ import cli
 import io
 import printf
 import system
+import ./chart
 import ./film { Film }
 import ./listing
 import ./picture
@@ -16,10 +17,11 @@ data Options { command: Command }
 type Command =
   | animate(script: cli.FileOrDash, Animate)  // write the picture, the sheet or both
   | sounds(script: cli.FileOrDash, Sounds)    // list each word's sounds, and those that are dropped
+  | chart                                     // print an SVG of the mouth shapes and their sounds
 
 data Animate {
-  svg: cli.FileOrDash?,    // where to write the animated SVG, or - to print it
-  sheet: cli.FileOrDash?,  // where to write the CSV sheet, or - to print it
+  svg: cli.FileOrDash?,    // where to write the animated SVG
+  sheet: cli.FileOrDash?,  // where to write the CSV sheet
   fps: Fps = 24,           // frames in each second
   no_captions: Bool,       // leave the speech balloons out of the SVG
 } where svg is not none or sheet is not none, "give --svg, --sheet or both"
@@ -91,6 +93,7 @@ fn run(command: Command) {
   match command {
     :animate(file, options) => animate(file, options)
     :sounds(file, options) => list_sounds(file, options)
+    :chart => Console.print(chart.draw())
   }
 }
 

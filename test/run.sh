@@ -6,3 +6,4 @@ printf '0 0.5 Mia: me\n0.5 1 Ben: oh\n' > talk.txt
 "$PROGRAM" animate talk.txt --sheet talk.csv
 test "$(wc -l < talk.csv)" -eq 97
 grep -q '^0,0.000,Mia,closed' talk.csv
+"$PROGRAM" chart | grep -q "as in father"
