@@ -4,6 +4,16 @@ import ./sounds { Prominence, Shape, Sound }
 // A shape for the mouth to make, and the sounds that it shows. The end of a glide shows none.
 pub data Cue { shape: Shape, prominence: Prominence, sounds: List<Sound> }
 
+// How many times the lips have to close. Sounds in a row, as in "jump", need only one closure.
+pub spec fn closures_in(said: [Sound]) -> Int {
+  claim result >= 0 and (result > 0) == any sound in said { sound is :m | :b | :p }
+
+  last = said.last() else return 0
+  earlier = said[..said.size - 1]
+  is_new = last is :m | :b | :p and earlier.last() is not some(:m | :b | :p)
+  closures_in(earlier) + if is_new { 1 } else { 0 }
+}
+
 // Sounds in a row that look alike need only one cue.
 fn add_cue(edit cues: List<Cue>, take cue: Cue) {
   if edit cues.last() is some(last) and last.shape == cue.shape {
@@ -15,8 +25,17 @@ fn add_cue(edit cues: List<Cue>, take cue: Cue) {
 }
 
 pub fn cues_for(said: [Sound]) -> List<Cue> {
+  claim result.is_empty() == said.is_empty()
+  claim result.count(cue => cue.shape == :closed) == closures_in(said)
+
   var cues = List<Cue>()
-  for sound in said {
+  for at, sound in said {
+    invariant cues.is_empty() == (at == 0)
+    invariant cues.count(cue => cue.shape == :closed) == closures_in(said[..at])
+    invariant if at > 0 {
+      (cues[cues.size - 1].shape == :closed) == (said[at - 1] is :m | :b | :p)
+    }
+
     add_cue(edit cues, Cue { shape: sound.shape, prominence: sound.prominence, sounds: [sound] })
     if sound.glide is some(shape) {
       add_cue(edit cues, Cue { shape, prominence: :faint, sounds: [] })
@@ -26,16 +45,45 @@ pub fn cues_for(said: [Sound]) -> List<Cue> {
   cues
 }
 
+// Whether every closure is kept, and no other cue is kept in place of a more prominent one.
+spec fn is_fair(cues: [Cue], kept: [Bool]) -> Bool {
+  kept.size == cues.size and every at, cue in cues {
+    if cue.shape == :closed {
+      kept[at]
+    } else if kept[at] {
+      every other in 0..cues.size {
+        kept[other] or cues[other].prominence.rank <= cue.prominence.rank
+      }
+    } else {
+      true
+    }
+  }
+}
+
 // Keeps every closure, and the `room` most prominent of the other cues. In a tie the earlier cue
 // wins, since English words tend to be stressed near the start.
 fn choose(cues: [Cue], room: Size) -> List<Bool> {
+  claim is_fair(cues, result)
+  claim if room == 0 {
+    every at, cue in cues { result[at] == (cue.shape == :closed) }
+  }
+
   var kept = cues.map(cue => cue.shape == :closed), left = room
-  for rank in reverse 0..Prominence.closure.rank {
+  if room == 0 { return kept }
+  for rank in reverse 0..Prominence.closure.rank + 1 {
+    invariant is_fair(cues, kept)
+    invariant every done, cue in cues { kept[done] or cue.prominence.rank < rank }
+
     for at, cue in cues {
-      if left > 0 and not kept[at] and cue.prominence.rank == rank {
-        kept[at] = true
-        left -= 1
+      invariant is_fair(cues, kept)
+      invariant every done, other in cues {
+        kept[done] or other.prominence.rank < rank or other.prominence.rank == rank and done >= at
       }
+
+      if kept[at] or cue.prominence.rank != rank { continue }
+      kept[at] = true
+      left -= 1
+      if left == 0 { return kept }
     }
   }
 
@@ -45,10 +93,20 @@ fn choose(cues: [Cue], room: Size) -> List<Bool> {
 // Splits `total` in proportion to the weights, so that the shares add up exactly.
 fn split_by_weight(total: Size, weights: [Size]) -> List<Size> {
   require weights.sum() > 0
+  claim result.size == weights.size and result.sum() == total
+  claim every at, weight in weights {
+    if weight == 0 { result[at] == 0 }
+  }
 
   whole = weights.sum()
   var shares = List<Size>(), carry = whole / 2
-  for weight in weights {
+  for at, weight in weights {
+    invariant 0 <= carry < whole and shares.size == at
+    invariant shares.sum() * whole + carry == total * weights[..at].sum() + whole / 2
+    invariant every done in 0..at {
+      if weights[done] == 0 { shares[done] == 0 }
+    }
+
     due = total * weight + carry
     shares.push(due / whole)
     carry = due % whole
@@ -61,6 +119,25 @@ fn split_by_weight(total: Size, weights: [Size]) -> List<Size> {
 // `hold` frames to be seen, but closing the lips is a quick movement, and needs only half as long.
 pub fn share_frames(cues: [Cue], frames: Size, hold: Size) -> List<Size> {
   require not cues.is_empty(), hold >= 1
+  claim result.size == cues.size and result.sum() == frames
+
+  // Each closure gets a frame if there are enough. If not, no other shape gets any.
+  claim every at, cue in cues {
+    if cues.count(each => each.shape == :closed) <= frames {
+      if cue.shape == :closed { result[at] > 0 }
+    } else {
+      if cue.shape != :closed { result[at] == 0 }
+    }
+  }
+
+  // Of the other shapes, none is dropped while a less prominent one is shown.
+  claim every at, cue in cues {
+    every other_at, other in cues {
+      if result[at] > 0 and cue.shape != :closed and result[other_at] == 0 {
+        other.prominence.rank <= cue.prominence.rank
+      }
+    }
+  }
 
   closures = cues.count(cue => cue.shape == :closed)
   closure_hold = (hold + 1) / 2
@@ -87,10 +164,23 @@ pub fn share_frames(cues: [Cue], frames: Size, hold: Size) -> List<Size> {
 // Returns the shape on each of the word's frames.
 pub fn fit(said: [Sound], frames: Size, hold: Size) -> List<Shape> {
   require not said.is_empty(), hold >= 1
+  claim result.size == frames
+  claim result.count(shape => shape == :closed) >= min(closures_in(said), frames)
 
   cues = cues_for(said)
   lengths = share_frames(cues, frames, hold)
   var shapes = List<Shape>()
-  for at, cue in cues { shapes.grow_by(lengths[at], cue.shape) }
+  for at, cue in cues {
+    invariant shapes.size == lengths[..at].sum()
+    invariant shapes.count(shape => shape == :closed)
+      >= if closures_in(said) <= frames {
+        cues[..at].count(each => each.shape == :closed)
+      } else {
+        shapes.size
+      }
+
+    shapes.grow_by(lengths[at], cue.shape)
+  }
+
   shapes
 }
