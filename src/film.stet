@@ -1,10 +1,11 @@
 // Poses every face on every frame. The sheet and the picture are both made from this.
 import ./expression { Brows, Eyes }
 import ./glances { Gaze }
+import ./lip_rules { closes_during, closes_enough, is_steady, rests_in_silence }
 import ./lips
 import ./script { Face }
 import ./sounds { Shape }
-import ./timing { Fps, closing_pause }
+import ./timing { Fps, closing_pause, hold_frames }
 
 pub data Pose { mouth: Shape, eyes: Eyes, brows: Brows, gaze: Gaze }
 
@@ -25,7 +26,23 @@ fn length_in_seconds(faces: [Face]) -> Size {
   (end + closing_pause).ceil_div(1000)
 }
 
+spec fn is_in_sync(actor: Actor, fps: Fps, frames: Int) -> Bool {
+  track = actor.poses.map(pose => pose.mouth)
+  words = actor.face.words
+  track.size == frames
+    and rests_in_silence(track, words, fps)
+    and is_steady(track, hold_frames(fps))
+    and every word in words {
+      closes_during(track, word, fps) and closes_enough(track, word, fps)
+    }
+}
+
 pub fn make(faces: [Face], fps: Fps) -> Film {
+  claim result.fps == fps and result.actors.size == faces.size
+  claim every place, actor in result.actors {
+    actor.face == faces[place] and is_in_sync(actor, fps, result.seconds * fps)
+  }
+
   seconds = length_in_seconds(faces)
   frames = seconds * fps
   focus = glances.focus(faces, fps, frames)
@@ -41,6 +58,7 @@ pub fn make(faces: [Face], fps: Fps) -> Film {
       gaze: glances.gaze(place, focus[at]),
     })
 
+    prove poses.map(pose => pose.mouth) == mouths
     actors.push(Actor { face, poses })
   }
 

@@ -22,7 +22,11 @@ pub fn frame_at(time: Millis, fps: Fps) -> Size { time * fps / 1000 }
 pub fn nearest_frame(time: FilmMillis, fps: Fps) -> Size { (time * fps + 500) / 1000 }
 
 // The fewest frames for which a mouth shape can be seen: about a twelfth of a second.
-pub fn hold_frames(fps: Fps) -> Size { max((fps + 6) / 12, 1) }
+pub fn hold_frames(fps: Fps) -> Size {
+  claim result >= 1 and 12 * result + 6 > fps
+
+  max((fps + 6) / 12, 1)
+}
 
 // Reads a number of seconds, to the nearest millisecond.
 pub fn read_seconds(text: Str) -> Millis? {
