@@ -72,10 +72,8 @@ fn choose(cues: [Cue], room: Size) -> List<Bool> {
   if room == 0 { return kept }
   for rank in reverse 0..Prominence.closure.rank + 1 {
     invariant is_fair(cues, kept)
-    invariant every done, cue in cues { kept[done] or cue.prominence.rank < rank }
 
     for at, cue in cues {
-      invariant is_fair(cues, kept)
       invariant every done, other in cues {
         kept[done] or other.prominence.rank < rank or other.prominence.rank == rank and done >= at
       }
@@ -103,9 +101,6 @@ fn split_by_weight(total: Size, weights: [Size]) -> List<Size> {
   for at, weight in weights {
     invariant 0 <= carry < whole and shares.size == at
     invariant shares.sum() * whole + carry == total * weights[..at].sum() + whole / 2
-    invariant every done in 0..at {
-      if weights[done] == 0 { shares[done] == 0 }
-    }
 
     due = total * weight + carry
     shares.push(due / whole)
