@@ -17,7 +17,8 @@ pub fn write<E>(shown: Film, add: fn([u8]) fails E) {
   writer.write_row(["frame", "seconds", "face", "mouth", "eyes", "brows", "gaze", "word"])
   spoken = shown.actors.map(actor => captions.spoken(actor.face.words, shown.fps, shown.frames()))
   for frame in 0..shown.frames() {
-    seconds = timing.write_seconds(frame * 1000 / shown.fps)
+    // This rounds up, so that a player that's paused at this time shows this frame.
+    seconds = timing.write_seconds((frame * 1000).ceil_div(shown.fps))
     for place, actor in shown.actors {
       pose = actor.poses[frame]
       writer.write_row([

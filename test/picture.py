@@ -4,6 +4,7 @@ import csv
 import os
 import subprocess
 import xml.etree.ElementTree as xml
+from decimal import Decimal
 from pathlib import Path
 
 SCRIPT = Path(__file__).resolve().parent.parent / "examples" / "walk.txt"
@@ -39,6 +40,7 @@ for fps in (1, 12, 24, 25, 120):
     for face in faces:
         own = [row for row in rows if row["face"] == face.find("{*}text").text]
         assert [int(row["frame"]) for row in own] == list(range(15 * fps))
+        assert all(int(Decimal(row["seconds"]) * fps) == int(row["frame"]) for row in own)
         [mouth] = face.findall(".//*[@class='mouth']")
         assert drawings_shown(mouth, fps) == [row["mouth"] for row in own]
         assert all(len(cell) > 0 for cell in mouth.findall(".//{*}g[@class]"))
