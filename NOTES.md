@@ -3,9 +3,12 @@
 ## Open questions
 - **Should the lips close for an M, B or P whose word is shorter than a frame?** SPEC.md says
   "always", so they do, on the frame in which the word starts, even if that takes the frame from the
-  word beside it. When a word has more of these sounds than frames, its lips stay closed throughout.
+  word beside it. When a word has more closures than frames, its lips stay closed throughout.
 - **How long is a long silence?** Taken as 0.3 seconds or more between one face's words.
 - **How brief is a flicker?** Taken as less than a twelfth of a second, to the nearest frame.
+- **How long and how smooth can a film be?** SPEC.md gives no limits. Times are read to the
+  millisecond and have to be within 24 hours, so that a mistyped one is reported and doesn't fill
+  the memory. The frame rate is a whole number from 1 to 120.
 
 ## Rules that must always hold
 1. The lips close for every M, B and P, during the word that has it.
@@ -15,3 +18,26 @@
 5. No open mouth flickers past too briefly to be seen.
 6. My correction always beats the guess.
 7. A face that's listening looks toward the one that's speaking.
+
+## Other rules that a user would notice
+- A frame belongs to the word that's being said at its middle.
+- After M, B and P, sounds are kept in this order: strong vowels; F, V and W; weak vowels; L, TH and
+  hissing sounds; T, D, N, R and Y; and last K, G, NG, HH and the ends of sliding vowels. In a tie,
+  the earlier sound stays.
+- Closed lips may be briefer than other shapes. A shape that would flicker is replaced by the one
+  before it, and a mouth keeps its shape through a pause of under 0.3 seconds.
+- A word with digits, signs or letters outside the English alphabet is refused until it has a
+  correction, since a wrong guess could miss an M, B or P. Accents are fine.
+- A word with no vowels, such as BBC, is spelled out, unless it's a noise such as "hmm" or "brrr".
+- A `say` correction ignores case and the punctuation around a word, and carries over to endings
+  such as 's. A word's own correction beats it. Two that disagree are a mistake.
+- Names ignore case. With no `cast` line, faces stand in the order in which the script names them.
+  With one, any other name is a mistake.
+- A comment is a line that starts with #, or follows a # that has a space on each side.
+- A face blinks every two to five seconds, and raises its brows as it starts to speak after 1.5
+  seconds of silence. The same script always gives the same film.
+- A speaker looks at whoever spoke before, and at the audience in the middle of a long phrase. When
+  two speak at once, the others look at the one who cut in. Half a second into a silence, all look
+  ahead.
+- The film ends on the first whole second that's at least half a second after the last word.
+- An output that would overwrite the script or the other output is refused.
