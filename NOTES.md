@@ -23,7 +23,8 @@
 - A frame belongs to the word that's being said at its middle.
 - After M, B and P, sounds are kept in this order: strong vowels; F, V and W; weak vowels; L, TH and
   hissing sounds; T, D, N, R and Y; and last K, G, NG, HH and the ends of sliding vowels. In a tie,
-  the earlier sound stays.
+  the earlier sound stays. The weak vowels are AH, ER and IH, TH includes DH, and the hissing sounds
+  are S, Z, SH, ZH, CH and JH. The vowels that slide are AW, AY, EY, OW and OY.
 - Closed lips may be briefer than other shapes. A shape that would flicker is replaced by the one
   before it, and a mouth keeps its shape through a pause of under 0.3 seconds.
 - A word with digits, signs or letters outside the English alphabet is refused until it has a

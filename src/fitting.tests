@@ -58,3 +58,33 @@ test "nothing is dropped while there's room for it" (first: Sound, rest: List<So
   cues = cues_for([first] + rest)
   expect not share_frames(cues, cues.size * hold, hold).has(0)
 }
+
+// The groups of sounds in NOTES.md, from the last to be dropped to the first.
+const groups: List<Text> = [
+  "M B P",
+  "AA AE AO AW AY EH EY IY OW OY UH UW",
+  "F V W",
+  "AH ER IH",
+  "L TH DH S Z SH ZH CH JH",
+  "T D N R Y",
+  "K G NG HH",
+]
+
+fn group_of(sound: Sound) -> Int {
+  groups.find_where(names => sounds.read(names).has(sound)) else panic("each sound is in a group")
+}
+
+test "of any two sounds, one frame goes to the more noticeable, or in a tie to the earlier" {
+  for first in Sound.all {
+    for second in Sound.all {
+      kept = if group_of(second) < group_of(first) { second } else { first }
+      expect fit([first, second], 1, 1) == [kept.shape]
+    }
+  }
+}
+
+test "the end of a sliding vowel is in the last group" {
+  expect fitted("AY T", 2) == "open teeth"
+  expect fitted("K AY", 2) == "ajar open"
+  expect fitted("AY K", 2) == "open wide"
+}
