@@ -41,9 +41,3 @@ pub fn draw() -> Text {
     """
   svg.xml()
 }
-
-test "the chart has every shape and every sound" {
-  chart = draw()
-  expect Shape.all.all(shape => chart.count(">{shape.name}</text>") == 1)
-  expect Sound.all.all(sound => chart.count(">{sound}</tspan>") == 1)
-}

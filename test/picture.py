@@ -1,52 +1,125 @@
 #!/usr/bin/env python3
-"""Reads the built program's SVG as a player would, and compares every frame with the sheet."""
+"""Plays the built program's SVG, and compares what can be seen on every frame with the sheet."""
 import csv
 import os
+import re
 import subprocess
 import xml.etree.ElementTree as xml
 from decimal import Decimal
 from pathlib import Path
 
-SCRIPT = Path(__file__).resolve().parent.parent / "examples" / "walk.txt"
+from player import Player, tag
+
+WALK = Path(__file__).resolve().parent.parent / "examples" / "walk.txt"
+
+# Faces that talk over each other, one that starts at once, and one that never speaks.
+QUARREL = """cast Al, Bo, Cy, Di
+0 0.4 Al: five
+0.4 0.41 up
+0.6 1.3 *thumbs*!
+3 3.45 more
+0.2 0.9 Di: who's
+0.9 1.9 laughing?
+1.7 2.5 Bo: me
+"""
 
 
-def places(part, fps):
-    """Returns the part's moving group, and where it is on each frame."""
-    group = part.find(".//{*}animateTransform/..")
-    motion = group.find("{*}animateTransform")
-    values = [tuple(map(int, value.split())) for value in motion.get("values").split(";")]
-    assert motion.get("calcMode") == "discrete" and motion.get("keyTimes") is None
-    assert len(values) == int(motion.get("dur").removesuffix("s")) * fps
-    return group, values
+def run(*arguments):
+    command = [os.environ["PROGRAM"], *map(str, arguments)]
+    return subprocess.run(command, check=True, capture_output=True, text=True).stdout
 
 
-def drawings_shown(part, fps):
-    """Returns the name of the drawing that's in the part's window on each frame."""
-    strip, values = places(part, fps)
-    shown = []
-    for x, y in values:
-        [cell] = strip.findall(f"{{*}}g[@transform='translate({-x} {-y})']")
-        shown.append(cell.get("class"))
-    return shown
+def chart_drawings():
+    """Returns the figures that the chart has above each shape's name."""
+    chart = xml.fromstring(run("chart"))
+    drawings = {}
+    for cell in chart.findall("{*}g"):
+        drawings[cell.find("{*}text").text] = Player(chart).inside(cell.find("{*}g"))
+    return drawings
 
 
-for fps in (1, 12, 24, 25, 120):
-    arguments = ["animate", SCRIPT, "--svg", "out.svg", "--sheet", "out.csv", "--fps", str(fps)]
-    subprocess.run([os.environ["PROGRAM"], *arguments], check=True)
+def timed_words(script, name):
+    """Returns the start, end and text of each of the face's words."""
+    lines = re.findall(rf"^(\S+) (\S+) {name}: (\S+)", run("sounds", script), re.MULTILINE)
+    return sorted((Decimal(start), Decimal(end), text) for start, end, text in lines)
+
+
+def part(face, name):
+    [found] = face.findall(f".//*[@class='{name}']")
+    return found
+
+
+def check_mouth(player, face, frame, row):
+    # On the chart, a drawing's own group has the pen that the picture sets once for everything.
+    seen = player.inside(part(face, "mouth"), frame, style=PEN)
+    assert seen == DRAWINGS[row["mouth"]], row
+
+
+def check_eyes(player, face, frame, row):
+    eyes = part(face, "eyes")
+    lids = player.inside(eyes, frame)
+    skin = {"fill": eyes.get("fill")}
+    assert lids == player.inside(part(eyes, row["eyes"]), style=skin), row
+    assert bool(lids) == (row["eyes"] != "open"), row
+    assert any(lid.tag == "circle" for lid in lids) == (row["eyes"] == "shut"), row
+
+    [brows] = player.inside(part(face, "brows"), frame)
+    assert ("raised" if brows.y < 0 else "level") == row["brows"], row
+
+    pupils = [each for each in player.inside(part(face, "gaze"), frame) if each.tag == "circle"]
+    [x] = {pupil.x for pupil in pupils}
+    assert ("left" if x < 0 else "right" if x > 0 else "ahead") == row["gaze"], row
+    turn, _ = player.offset(face.find("{*}g/{*}animateTransform/.."), frame)
+    assert (turn < 0, turn > 0) == (x < 0, x > 0), row
+
+
+def check_words(player, face, frame, row, words, middle):
+    """The balloon has the latest word, and goes half a second after that word ends."""
+    begun = [(end, text) for start, end, text in words if start < middle]
+    end, text = begun[-1] if begun else (-1, "")
+    assert row["word"] == (text if middle <= end else ""), row
+
+    seen = player.inside(part(face, "words"), frame)
+    if middle <= end + Decimal("0.5"):
+        assert [figure.tag for figure in seen] == ["path", "text"], row
+        assert text.replace("*", "") in seen[1].text.split(), row
+    else:
+        assert seen == [], row
+
+
+def check_film(script, names, seconds, fps):
+    run("animate", script, "--svg", "out.svg", "--sheet", "out.csv", "--fps", fps)
     rows = list(csv.DictReader(open("out.csv", encoding="utf-8-sig")))
-    faces = xml.parse("out.svg").findall(".//*[@class='face']")
-    assert [face.find("{*}text").text for face in faces] == ["Mia", "Ben", "Zoe"]
+    svg = xml.parse("out.svg").getroot()
+    player = Player(svg, seconds, fps)
+    assert [tag(child) for child in svg] == ["clipPath", "rect", "rect", "g"]
+    assert svg[-1].attrib == PEN
 
-    for face in faces:
-        own = [row for row in rows if row["face"] == face.find("{*}text").text]
-        assert [int(row["frame"]) for row in own] == list(range(15 * fps))
-        assert all(int(Decimal(row["seconds"]) * fps) == int(row["frame"]) for row in own)
-        [mouth] = face.findall(".//*[@class='mouth']")
-        assert drawings_shown(mouth, fps) == [row["mouth"] for row in own]
-        assert all(len(cell) > 0 for cell in mouth.findall(".//{*}g[@class]"))
-        assert drawings_shown(face.find(".//*[@class='eyes']"), fps) == [row["eyes"] for row in own]
-        _, brows = places(face.find(".//*[@class='brows']"), fps)
-        assert ["raised" if y < 0 else "level" for _, y in brows] == [row["brows"] for row in own]
-        _, pupils = places(face.find(".//*[@class='gaze']"), fps)
-        gazes = ["left" if x < 0 else "right" if x > 0 else "ahead" for x, _ in pupils]
-        assert gazes == [row["gaze"] for row in own]
+    faces = svg.findall(".//*[@class='face']")
+    assert [face.find("{*}text").text for face in faces] == names
+    lefts = [player.offset(face, 0)[0] - 140 for face in faces]
+    assert lefts == list(range(0, int(svg.get("viewBox").split()[2]), 280))
+
+    for name, face in zip(names, faces):
+        own = [row for row in rows if row["face"] == name]
+        assert [int(row["frame"]) for row in own] == list(range(seconds * fps))
+        words = timed_words(script, name)
+        for frame, row in enumerate(own):
+            assert int(Decimal(row["seconds"]) * fps) == frame
+            check_mouth(player, face, frame, row)
+            check_eyes(player, face, frame, row)
+            check_words(player, face, frame, row, words, Decimal(2 * frame + 1) / (2 * fps))
+    return rows
+
+
+PEN = {"stroke": "#33262b", "stroke-width": "4", "stroke-linecap": "round", "stroke-linejoin": "round"}
+DRAWINGS = chart_drawings()
+Path("quarrel.txt").write_text(QUARREL)
+
+checked = []
+for fps in (1, 12, 24, 25, 120):
+    checked += check_film(WALK, ["Mia", "Ben", "Zoe"], 15, fps)
+    checked += check_film("quarrel.txt", ["Al", "Bo", "Cy", "Di"], 4, fps)
+
+assert {row["mouth"] for row in checked} == set(DRAWINGS) and len(DRAWINGS) == 10
+assert {row["eyes"] for row in checked} == {"open", "half", "shut"}
