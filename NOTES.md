@@ -3,7 +3,8 @@
 ## Open questions
 - **Should the lips close for an M, B or P whose word is shorter than a frame?** SPEC.md says
   "always", so they do, on the frame in which the word starts, even if that takes the frame from the
-  word beside it. When a word has more closures than frames, its lips stay closed throughout.
+  word beside it, whose sounds then share the frames that are left. When a word has more closures
+  than frames, its lips stay closed throughout.
 - **How long is a long silence?** Taken as 0.3 seconds or more between one face's words.
 - **How brief is a flicker?** Taken as less than a twelfth of a second, to the nearest frame.
 - **How long and how smooth can a film be?** SPEC.md gives no limits. Times are read to the

@@ -14,53 +14,56 @@ pub fn runs_on(words: [Word], at: Size) -> Bool {
   at > 0 and words[at].start - words[at - 1].end < long_silence
 }
 
-fn frame_count(word: Word, fps: Fps) -> Size {
-  nearest_frame(word.end, fps) - nearest_frame(word.start, fps)
+// A word may be too brief to have a frame of its own. If it closes the lips, it takes the frame in
+// which it starts.
+fn taken_frames(words: [Word], fps: Fps) -> Set<Int> {
+  var taken = Set<Int>()
+  for word in words {
+    is_brief = nearest_frame(word.start, fps) == nearest_frame(word.end, fps)
+    if is_brief and word.sounds.any(sound => sound.shape == :closed) {
+      taken.add(frame_at(word.start, fps))
+    }
+  }
+
+  taken
 }
 
-// Gives each word its frames. The mouth keeps its shape through a short pause, and otherwise rests.
+// Returns the first frame that the word's sounds can use, and the one after the last. The word
+// gives up a frame that's taken, unless it would close the lips there anyway.
+fn own_frames(word: Word, taken: Set<Int>, fps: Fps) -> (Size, Size) {
+  var first = nearest_frame(word.start, fps), end = nearest_frame(word.end, fps)
+  if first < end and taken.has(first) and word.sounds[0].shape != :closed { first += 1 }
+  if first < end and taken.has(end - 1) and word.sounds[word.sounds.size - 1].shape != :closed {
+    end -= 1
+  }
+
+  (first, end)
+}
+
+// Gives each word its frames, and leaves the mouth resting on the others.
 fn lay_out(face: Face, fps: Fps, frames: Size) -> List<Shape> {
   require every word in face.words { word.end * fps <= frames * 1000 }
   claim result.size == frames
-  claim every word in face.words { closes_enough(result, word, fps) }
-  claim rests_in_silence(result, face.words, fps)
 
-  var track = List<Shape>()
-  for at, word in face.words {
-    invariant track.size == if at == 0 { 0 } else { nearest_frame(face.words[at - 1].end, fps) }
-    invariant every done in face.words[..at] { closes_enough(track, done, fps) }
-    invariant rests_in_silence(track, face.words, fps)
-
-    waiting: Shape = if runs_on(face.words, at) and track.last() is some(last) {
-      last
-    } else {
-      :rest
-    }
-
-    track.grow_to(nearest_frame(word.start, fps), waiting)
-    track.append(fitting.fit(word.sounds, frame_count(word, fps), hold_frames(fps)))
+  taken = taken_frames(face.words, fps)
+  var track = List.filled(frames, Shape.rest)
+  for frame in taken { track[frame] = :closed }
+  for word in face.words {
+    (first, end) = own_frames(word, taken, fps)
+    track[first..end].copy_from(fitting.fit(word.sounds, end - first, hold_frames(fps)))
   }
 
-  track.grow_to(frames, :rest)
   track
 }
 
-// A word may be too brief to have a frame of its own. If it closes the lips, it takes the frame in
-// which it starts.
-fn close_for_brief_words(edit track: List<Shape>, words: [Word], fps: Fps) {
+// The mouth keeps its shape through a short pause.
+fn bridge_pauses(edit track: List<Shape>, words: [Word], fps: Fps) {
   claim track.size == (old track).size
-  claim every frame, shape in track {
-    shape == (old track)[frame]
-      or shape == :closed and words.any(word => lip_rules.touches(frame, word, fps))
-  }
 
-  claim every word in words {
-    if frame_count(word, fps) == 0 { closes_during(track, word, fps) }
-  }
-
-  for word in words {
-    if frame_count(word, fps) == 0 and word.sounds.any(sound => sound.shape == :closed) {
-      track[frame_at(word.start, fps)] = :closed
+  for at, word in words {
+    if not runs_on(words, at) { continue }
+    for frame in max(nearest_frame(words[at - 1].end, fps), 1)..nearest_frame(word.start, fps) {
+      if track[frame] == :rest { track[frame] = track[frame - 1] }
     }
   }
 }
@@ -106,18 +109,26 @@ pub fn mouths(face: Face, fps: Fps, frames: Size) -> List<Shape> {
   claim is_steady(result, hold_frames(fps))
 
   var wanted = lay_out(face, fps, frames)
-  close_for_brief_words(edit wanted, face.words, fps)
+  bridge_pauses(edit wanted, face.words, fps)
   merge_flickers(wanted, hold_frames(fps))
 }
 
-// Returns the word's sounds that didn't get a frame in `track`, which came from `mouths`.
-pub fn dropped_sounds(word: Word, track: [Shape], fps: Fps) -> List<Sound> {
-  cues = fitting.cues_for(word.sounds)
-  lengths = fitting.share_frames(cues, frame_count(word, fps), hold_frames(fps))
-  var dropped = List<Sound>(), frame = nearest_frame(word.start, fps)
+// Returns each word's sounds that didn't get a frame in `track`, which came from `mouths`.
+pub fn dropped_sounds(face: Face, track: [Shape], fps: Fps) -> List<List<Sound>> {
+  taken = taken_frames(face.words, fps)
+  face.words.map(word => {
+    (first, end) = own_frames(word, taken, fps)
+    missing_from(track[first..end], word.sounds, hold_frames(fps))
+  })
+}
+
+fn missing_from(shapes: [Shape], said: [Sound], hold: Size) -> List<Sound> {
+  cues = fitting.cues_for(said)
+  lengths = fitting.share_frames(cues, shapes.size, hold)
+  var dropped = List<Sound>(), frame = 0
   for at, cue in cues {
     // A closure with no frame of its own shares one.
-    if cue.shape != :closed and not track[frame..frame + lengths[at]].has(cue.shape) {
+    if cue.shape != :closed and not shapes[frame..frame + lengths[at]].has(cue.shape) {
       dropped.extend(cue.sounds)
     }
 

@@ -1,3 +1,5 @@
+import random
+
 // Draws one second of the first face, with a letter for each frame.
 fn drawn(text: Str, fps: Fps) -> Text {
   mouths(script.read(text)[0], fps, fps).map(shape => letter(shape)).join("")
@@ -33,11 +35,28 @@ test "a word that's shorter than a frame still closes the lips" {
   expect drawn("0.998 0.999 Mia: up", 10) == ".........M"
 }
 
+test "a word that loses a frame to a brief neighbor drops its least noticeable sound" {
+  expect drawn("0 0.01 Mia: up\n0.01 0.3 ask", 20) == "MAAASS.............."
+  expect drawn("0 0.28 Mia: ski = S K IY\n0.28 0.29 me", 20) == "SSEEEM.............."
+}
+
+test "the end of a sliding vowel gives way before a consonant that's beside a brief word" {
+  expect drawn("0.2 0.21 Mia: me\n0.21 0.5 now", 10) == "..MSA....."
+}
+
+test "a word that closes the lips beside a brief neighbor shares that frame" {
+  expect drawn("0 0.01 Mia: up\n0.01 0.2 me", 10) == "ME........"
+  expect drawn("0 0.18 Mia: am\n0.18 0.19 me", 10) == "AM........"
+}
+
+test "lips that close for a brief word stay closed through a short pause" {
+  expect drawn("0 0.3 Mia: ah\n0.41 0.42 up\n0.7 0.9 ee", 10) == "AAAAMMMEE."
+}
+
 test "the sounds that were dropped are reported" {
-  face = script.read("0 0.2 Mia: clapped\n0.2 0.21 me\n0.21 0.5 now")[0]
+  face = script.read("0 0.2 Mia: clapped\n0.2 0.21 me\n0.21 0.4 now")[0]
   track = mouths(face, 10, 10)
-  expect face.words.map(word => sounds.write(dropped_sounds(word, track, 10)))
-    == ["K L T", "IY", "N"]
+  expect dropped_sounds(face, track, 10).map(said => sounds.write(said)) == ["K L T", "IY", "N"]
 }
 
 type Pause = Int where 0 <= it <= 700
@@ -76,5 +95,38 @@ test "any speech closes, rests and doesn't flicker" (speech: List<Utterance>, fp
 
   for run in track.chunks_by(shape => shape) {
     expect run[0] is :closed | :rest or F64(run.size) >= (F64(fps) / 12.0).round()
+  }
+}
+
+// No two of these look alike, so a frame's shape tells which sound it shows.
+const distinct: List<Sound> = [:m, :aa, :iy, :f, :er, :l, :s, :r, :k]
+
+type Pick = Int where 0 <= it <= 8
+type Picks = List<Pick> where 1 <= it.size <= 6
+
+// The seed chooses the times, since generated numbers would seldom give a word that's shorter than
+// a frame beside one that has only just enough.
+test "what's reported as dropped is what isn't seen, and is the least noticeable" (
+  speech: List<Picks>,
+  seed: u16,
+) {
+  fps: Fps = each(12, 24, 60)
+  var rng = random.new(seed)
+  face = face_saying(speech.map(picks => {
+    said = Set.of(picks).keys().map(pick => distinct[pick])
+    length = 1 + rng.below(if rng.below(3) == 0 { 20 } else { 400 })
+    Utterance { pause: rng.below(2) * rng.below(400), length, first: said[0], rest: said[1..] }
+  }))
+
+  track = mouths(face, fps, (speech.size + 1) * fps)
+  for at, dropped in dropped_sounds(face, track, fps) {
+    word = face.words[at]
+    seen = track[nearest_frame(word.start, fps)..nearest_frame(word.end, fps)]
+    shown = word.sounds.filter(sound => sound != :m and not dropped.has(sound))
+    expect shown.all(sound => seen.has(sound.shape))
+    expect shown.all(kept => dropped.all(lost => lost.prominence.rank <= kept.prominence.rank))
+
+    // A briefer word may show the shape of the one before it.
+    if seen.size >= hold_frames(fps) + 2 { expect not dropped.any(lost => seen.has(lost.shape)) }
   }
 }

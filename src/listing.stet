@@ -8,12 +8,11 @@ import ./timing { write_seconds }
 pub fn lines(shown: Film) -> List<Text> {
   var listed = List<(Int, Text)>()
   for actor in shown.actors {
-    track = actor.poses.map(pose => pose.mouth)
-    for word in actor.face.words {
+    drops = lips.dropped_sounds(actor.face, actor.poses.map(pose => pose.mouth), shown.fps)
+    for at, word in actor.face.words {
       var line = "{write_seconds(word.start)} {write_seconds(word.end)} "
       line += "{actor.face.name}: {word.text} = {sounds.write(word.sounds)}"
-      dropped = lips.dropped_sounds(word, track, shown.fps)
-      if not dropped.is_empty() { line += "  # drops {sounds.write(dropped)}" }
+      if not drops[at].is_empty() { line += "  # drops {sounds.write(drops[at])}" }
       listed.push((word.line, line))
     }
   }
