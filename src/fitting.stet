@@ -1,36 +1,50 @@
 // Fits one word's sounds into its frames, and decides which to drop when they're too many.
+import ./fitting_rules { are_cues_for, closures_in, follow_on, glide_after, suits_its_sounds }
 import ./sounds { Prominence, Shape, Sound }
 
 // A shape for the mouth to make, and the sounds that it shows. The end of a glide shows none.
 pub data Cue { shape: Shape, prominence: Prominence, sounds: List<Sound> }
 
-// How many times the lips have to close. Sounds in a row, as in "jump", need only one closure.
-pub spec fn closures_in(said: [Sound]) -> Int {
-  claim result >= 0 and (result > 0) == any sound in said { sound is :m | :b | :p }
-
-  last = said.last() else return 0
-  earlier = said[..said.size - 1]
-  is_new = last is :m | :b | :p and earlier.last() is not some(:m | :b | :p)
-  closures_in(earlier) + if is_new { 1 } else { 0 }
-}
-
 // Sounds in a row that look alike need only one cue.
 fn add_cue(edit cues: List<Cue>, take cue: Cue) {
+  proved require follow_on(cues) and suits_its_sounds(cue)
+  proved require if glide_after(cues, cues.size) is some(due) {
+    cue.shape == due and cues[cues.size - 1].shape != due
+  } else {
+    cue.sounds.size > 0
+  }
+
+  claim follow_on(cues) and cues.size > 0 and cues[cues.size - 1].shape == cue.shape
+  claim glide_after(cues, cues.size) == glide_after([cue], 1)
+  claim cues.flat_map(each => each.sounds) == (old cues).flat_map(each => each.sounds) + cue.sounds
+  claim cues.count(each => each.shape == :closed)
+    == (old cues).count(each => each.shape == :closed)
+      + Int(cue.shape == :closed and (old cues).last()?.shape != :closed)
+
   if edit cues.last() is some(last) and last.shape == cue.shape {
     if cue.prominence.rank > last.prominence.rank { last.prominence = cue.prominence }
     last.sounds.extend(cue.sounds)
   } else {
     cues.push(cue)
   }
+
+  spec end = cues.size - 1
+  prove cues[..end] == (old cues)[..end]
+  prove cues == cues[..end] + [cues[end]]
+  prove if cues.size == (old cues).size { old cues == cues[..end] + [(old cues)[end]] }
+  prove suits_its_sounds(cues[end])
+  prove every at in 0..=end { glide_after(cues, at) == glide_after(old cues, at) }
 }
 
 pub fn cues_for(said: [Sound]) -> List<Cue> {
   claim result.is_empty() == said.is_empty()
   claim result.count(cue => cue.shape == :closed) == closures_in(said)
+  claim are_cues_for(result, said)
 
   var cues = List<Cue>()
   for at, sound in said {
     invariant cues.is_empty() == (at == 0)
+    invariant are_cues_for(cues, said[..at])
     invariant cues.count(cue => cue.shape == :closed) == closures_in(said[..at])
     invariant if at > 0 {
       (cues[cues.size - 1].shape == :closed) == (said[at - 1] is :m | :b | :p)

@@ -1,6 +1,6 @@
 // What a face's mouth shapes have to satisfy. Times are compared exactly, in thousandths of a
 // frame, so these rules don't depend on how the code rounds.
-import ./fitting { closures_in }
+import ./fitting_rules { closures_in }
 import ./script { Word }
 import ./sounds { Shape }
 
