@@ -1,5 +1,10 @@
 // Fits one word's sounds into its frames, and decides which to drop when they're too many.
-import ./fitting_rules { are_cues_for, closures_in, follow_on, glide_after, suits_its_sounds }
+import ./fitting_rules {
+  are_cues_for, closes_apart, closings_in, follows_sounds, has_shape, is_fair_fit, openings_in,
+  opens, plays, closing_time, closures_come_first, closures_in, faintest_go_first, fills_the_room,
+  follow_on, glide_after, suits_its_sounds,
+}
+import ./lip_rules { is_steady }
 import ./sounds { Prominence, Shape, Sound }
 
 // A shape for the mouth to make, and the sounds that it shows. The end of a glide shows none.
@@ -15,6 +20,8 @@ fn add_cue(edit cues: List<Cue>, take cue: Cue) {
   }
 
   claim follow_on(cues) and cues.size > 0 and cues[cues.size - 1].shape == cue.shape
+  claim cues.size == (old cues).size + Int((old cues).last()?.shape != cue.shape)
+  claim every at, earlier in old cues { cues[at].shape == earlier.shape }
   claim glide_after(cues, cues.size) == glide_after([cue], 1)
   claim cues.flat_map(each => each.sounds) == (old cues).flat_map(each => each.sounds) + cue.sounds
   claim cues.count(each => each.shape == :closed)
@@ -40,11 +47,22 @@ pub fn cues_for(said: [Sound]) -> List<Cue> {
   claim result.is_empty() == said.is_empty()
   claim result.count(cue => cue.shape == :closed) == closures_in(said)
   claim are_cues_for(result, said)
+  claim result.size <= closures_in(said) + openings_in(said)
+  claim if openings_in(said) > 0 { result.size > closures_in(said) }
+  claim every cue in result { has_shape(said, cue.shape) }
+  claim if not said.is_empty() {
+    result[0].shape == said[0].shape
+      and (result[result.size - 1].shape == :closed) == (said[said.size - 1].shape == :closed)
+  }
 
   var cues = List<Cue>()
   for at, sound in said {
     invariant cues.is_empty() == (at == 0)
     invariant are_cues_for(cues, said[..at])
+    invariant cues.size <= closures_in(said[..at]) + openings_in(said[..at])
+    invariant if openings_in(said[..at]) > 0 { cues.size > closures_in(said[..at]) }
+    invariant every cue in cues { has_shape(said, cue.shape) }
+    invariant if at > 0 { cues[0].shape == said[0].shape }
     invariant cues.count(cue => cue.shape == :closed) == closures_in(said[..at])
     invariant if at > 0 {
       (cues[cues.size - 1].shape == :closed) == (said[at - 1] is :m | :b | :p)
@@ -59,14 +77,17 @@ pub fn cues_for(said: [Sound]) -> List<Cue> {
   cues
 }
 
-// Whether every closure is kept, and no other cue is kept in place of a more prominent one.
+// Whether every closure is kept, and no other cue is kept in place of a more prominent one, or of
+// an earlier one that's as prominent.
 spec fn is_fair(cues: [Cue], kept: [Bool]) -> Bool {
   kept.size == cues.size and every at, cue in cues {
     if cue.shape == :closed {
       kept[at]
     } else if kept[at] {
       every other in 0..cues.size {
-        kept[other] or cues[other].prominence.rank <= cue.prominence.rank
+        kept[other]
+          or cues[other].prominence.rank < cue.prominence.rank
+          or cues[other].prominence.rank == cue.prominence.rank and other > at
       }
     } else {
       true
@@ -78,6 +99,8 @@ spec fn is_fair(cues: [Cue], kept: [Bool]) -> Bool {
 // wins, since English words tend to be stressed near the start.
 fn choose(cues: [Cue], room: Size) -> List<Bool> {
   claim is_fair(cues, result)
+  claim result.count(is_kept => is_kept)
+    == min(cues.count(cue => cue.shape == :closed) + room, cues.size)
   claim if room == 0 {
     every at, cue in cues { result[at] == (cue.shape == :closed) }
   }
@@ -86,8 +109,15 @@ fn choose(cues: [Cue], room: Size) -> List<Bool> {
   if room == 0 { return kept }
   for rank in reverse 0..Prominence.closure.rank + 1 {
     invariant is_fair(cues, kept)
+    invariant left > 0
+      and kept.count(is_kept => is_kept) + left == cues.count(cue => cue.shape == :closed) + room
+    invariant every done, other in cues { kept[done] or other.prominence.rank < rank }
 
     for at, cue in cues {
+      invariant is_fair(cues, kept)
+      invariant left > 0
+        and kept.count(is_kept => is_kept) + left
+          == cues.count(each => each.shape == :closed) + room
       invariant every done, other in cues {
         kept[done] or other.prominence.rank < rank or other.prominence.rank == rank and done >= at
       }
@@ -129,23 +159,16 @@ fn split_by_weight(total: Size, weights: [Size]) -> List<Size> {
 pub fn share_frames(cues: [Cue], frames: Size, hold: Size) -> List<Size> {
   require not cues.is_empty(), hold >= 1
   claim result.size == cues.size and result.sum() == frames
-
-  // Each closure gets a frame if there are enough. If not, no other shape gets any.
+  claim closures_come_first(cues, result, frames)
+  claim faintest_go_first(cues, result)
+  claim fills_the_room(cues, result, frames, hold)
   claim every at, cue in cues {
-    if cues.count(each => each.shape == :closed) <= frames {
-      if cue.shape == :closed { result[at] > 0 }
-    } else {
-      if cue.shape != :closed { result[at] == 0 }
-    }
+    cue.shape == :closed or result[at] == 0 or result[at] >= min(hold, frames)
   }
 
-  // Of the other shapes, none is dropped while a less prominent one is shown.
-  claim every at, cue in cues {
-    every other_at, other in cues {
-      if result[at] > 0 and cue.shape != :closed and result[other_at] == 0 {
-        other.prominence.rank <= cue.prominence.rank
-      }
-    }
+  claim if frames < closing_time(cues.count(cue => cue.shape == :closed), hold) + hold
+      and cues.any(cue => cue.shape == :closed) {
+    every at, cue in cues { cue.shape == :closed or result[at] == 0 }
   }
 
   closures = cues.count(cue => cue.shape == :closed)
@@ -167,7 +190,102 @@ pub fn share_frames(cues: [Cue], frames: Size, hold: Size) -> List<Size> {
   weights: List<Size> =
     List.filled_by(cues.size, at => if kept[at] { cues[at].prominence.weight } else { 0 })
   extra = split_by_weight(frames - least.sum(), weights)
-  List.filled_by(cues.size, at => least[at] + extra[at])
+  lengths: List<Size> = List.filled_by(cues.size, at => least[at] + extra[at])
+  prove if frames > 0 and frames >= closures * closure_hold {
+    lengths.map(length => length > 0) == kept
+  }
+
+  lengths
+}
+
+proof fn one_run(shapes: [Shape], from: Int, shape: Shape) {
+  require 0 <= from < shapes.size, every at in from..shapes.size { shapes[at] == shape }
+  claim closings_in(shapes)
+    == closings_in(shapes[..from]) + Int(shape == :closed and shapes[..from].last() != :closed)
+  decreases shapes.size
+
+  if from < shapes.size - 1 { one_run(shapes[..shapes.size - 1], from, shape) }
+}
+
+proof fn more_than_closures(cues: [Cue], lengths: [Size]) {
+  require lengths.size == cues.size
+  claim if lengths.count(length => length > 0) > cues.count(cue => cue.shape == :closed) {
+    any at, cue in cues { cue.shape != :closed and lengths[at] > 0 }
+  }
+}
+
+spec fn last_long_enough(cues: [Cue], lengths: [Size], hold: Int) -> Bool {
+  lengths.size == cues.size and every at, cue in cues {
+    cue.shape == :closed or lengths[at] == 0 or lengths[at] >= hold
+  }
+}
+
+// Shows each cue in turn, for its length.
+fn play(cues: [Cue], lengths: [Size]) -> List<Shape> {
+  require lengths.size == cues.size
+  claim plays(result, cues, lengths)
+  claim every shape in result {
+    any at, cue in cues { cue.shape == shape and lengths[at] > 0 }
+  }
+
+  claim every at, cue in cues { lengths[at] == 0 or result.has(cue.shape) }
+  claim if every at, cue in cues { cue.shape != :closed or lengths[at] > 0 } {
+    result.count(shape => shape == :closed) >= cues.count(cue => cue.shape == :closed)
+  }
+
+  claim if follow_on(cues) and not lengths.has(0) {
+    closings_in(result) == cues.count(cue => cue.shape == :closed)
+  }
+
+  claim every hold: Size {
+    if last_long_enough(cues, lengths, hold) { is_steady(result, hold) }
+  }
+
+  var shapes = List<Shape>()
+  for at, cue in cues {
+    invariant every hold: Size {
+      if last_long_enough(cues, lengths, hold) { is_steady(shapes, hold) }
+    }
+
+    invariant shapes.size == lengths[..at].sum()
+    invariant every done in 0..at {
+      0 <= lengths[..done].sum() and lengths[..done].sum() + lengths[done] <= shapes.size
+    }
+
+    invariant every done in 0..at {
+      every frame, shape in shapes {
+        if lengths[..done].sum() <= frame < lengths[..done].sum() + lengths[done] {
+          shape == cues[done].shape
+        }
+      }
+    }
+
+    invariant every shape in shapes {
+      any done in 0..at { cues[done].shape == shape and lengths[done] > 0 }
+    }
+
+    invariant every done in 0..at { lengths[done] == 0 or shapes.has(cues[done].shape) }
+    invariant if every any_at, each in cues { each.shape != :closed or lengths[any_at] > 0 } {
+      shapes.count(shape => shape == :closed) >= cues[..at].count(each => each.shape == :closed)
+    }
+
+    invariant if follow_on(cues) and not lengths.has(0) {
+      closings_in(shapes) == cues[..at].count(each => each.shape == :closed)
+        and (at == 0 or shapes.last() == cues[at - 1].shape)
+    }
+
+    spec before = shapes
+    shapes.grow_by(lengths[at], cue.shape)
+    prove shapes[..before.size] == before
+    prove if lengths[at] > 0 {
+      closings_in(shapes)
+        == closings_in(before) + Int(cue.shape == :closed and before.last() != :closed)
+    } by {
+      one_run(shapes, before.size, cue.shape)
+    }
+  }
+
+  shapes
 }
 
 // Returns the shape on each of the word's frames.
@@ -175,21 +293,34 @@ pub fn fit(said: [Sound], frames: Size, hold: Size) -> List<Shape> {
   require not said.is_empty(), hold >= 1
   claim result.size == frames
   claim result.count(shape => shape == :closed) >= min(closures_in(said), frames)
+  claim follows_sounds(result, said, hold)
+  claim closes_apart(result, said, hold)
+  claim opens(result, said, hold)
+  claim every shape in result { has_shape(said, shape) }
+  claim if frames >= hold or closures_in(said) > 0 { is_steady(result, hold) }
+  claim if frames > 0 and said[0].shape == :closed { result[0] == :closed }
+  claim if frames > 0 and said[said.size - 1].shape == :closed { result[frames - 1] == :closed }
 
   cues = cues_for(said)
   lengths = share_frames(cues, frames, hold)
-  var shapes = List<Shape>()
-  for at, cue in cues {
-    invariant shapes.size == lengths[..at].sum()
-    invariant shapes.count(shape => shape == :closed)
-      >= if closures_in(said) <= frames {
-        cues[..at].count(each => each.shape == :closed)
-      } else {
-        shapes.size
-      }
-
-    shapes.grow_by(lengths[at], cue.shape)
+  shapes = play(cues, lengths)
+  prove is_fair_fit(shapes, said, hold, cues, lengths)
+  spec closures = closures_in(said)
+  spec spare = frames - closing_time(closures, hold)
+  prove if spare >= openings_in(said) * hold { not lengths.has(0) } by {
+    prove spare / hold >= openings_in(said)
+    prove lengths.count(length => length > 0) >= cues.size
   }
 
+  prove if openings_in(said) > 0 and spare >= hold {
+    any at, cue in cues { cue.shape != :closed and lengths[at] > 0 }
+  } by {
+    prove spare / hold >= 1
+    prove lengths.count(length => length > 0) > closures
+    more_than_closures(cues, lengths)
+  }
+
+  prove every cue in cues { cue.shape != :rest }
+  prove if frames >= hold or closures > 0 { last_long_enough(cues, lengths, hold) }
   shapes
 }

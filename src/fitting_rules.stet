@@ -44,3 +44,105 @@ pub spec fn are_cues_for(cues: [Cue], said: [Sound]) -> Bool {
     and follow_on(cues)
     and glide_after(cues, cues.size) is none
 }
+
+// The frames that this many closures need. Each needs half the hold, rounded up.
+pub spec fn closing_time(closures: Int, hold: Int) -> Int { closures * ((hold + 1) / 2) }
+
+// Each closure gets a frame if there are enough. If not, no other shape gets any.
+pub spec fn closures_come_first(cues: [Cue], lengths: [Size], frames: Int) -> Bool {
+  lengths.size == cues.size and every at, cue in cues {
+    if cues.count(each => each.shape == :closed) <= frames {
+      if cue.shape == :closed { lengths[at] > 0 }
+    } else {
+      if cue.shape != :closed { lengths[at] == 0 }
+    }
+  }
+}
+
+// Of the other shapes, none is dropped while a less prominent one is shown, or an equally prominent
+// one that comes later.
+pub spec fn faintest_go_first(cues: [Cue], lengths: [Size]) -> Bool {
+  lengths.size == cues.size and every at, cue in cues {
+    every other_at, other in cues {
+      if lengths[at] > 0 and cue.shape != :closed and lengths[other_at] == 0 {
+        other.prominence.rank < cue.prominence.rank
+          or other.prominence.rank == cue.prominence.rank and other_at > at
+      }
+    }
+  }
+}
+
+// After the closures, as many shapes are shown as can have `hold` frames each.
+pub spec fn fills_the_room(cues: [Cue], lengths: [Size], frames: Int, hold: Int) -> Bool {
+  closures = cues.count(cue => cue.shape == :closed)
+  spare = frames - closing_time(closures, hold)
+  hold >= 1
+    and (spare < 0
+      or lengths.count(length => length > 0) >= min(closures + spare / hold, cues.size))
+}
+
+// The frames show each cue in turn, for its length.
+pub spec fn plays(shapes: [Shape], cues: [Cue], lengths: [Size]) -> Bool {
+  lengths.size == cues.size and shapes.size == lengths.sum() and every at, cue in cues {
+    every frame, shape in shapes {
+      if lengths[..at].sum() <= frame < lengths[..at].sum() + lengths[at] { shape == cue.shape }
+    }
+  }
+}
+
+pub spec fn is_fair_fit(
+  shapes: [Shape],
+  said: [Sound],
+  hold: Int,
+  cues: [Cue],
+  lengths: [Size],
+) -> Bool {
+  are_cues_for(cues, said)
+    and plays(shapes, cues, lengths)
+    and closures_come_first(cues, lengths, shapes.size)
+    and faintest_go_first(cues, lengths)
+    and fills_the_room(cues, lengths, shapes.size, hold)
+}
+
+// The shapes are those of the word's sounds, in order, less any that had to give way.
+pub spec fn follows_sounds(shapes: [Shape], said: [Sound], hold: Int) -> Bool {
+  opaque
+  any cues: List<Cue> {
+    any lengths: List<Size> { is_fair_fit(shapes, said, hold, cues, lengths) }
+  }
+}
+
+// The rest say what a viewer sees, and don't depend on cues.
+
+// How many times the lips are seen to close.
+pub spec fn closings_in(shapes: [Shape]) -> Int {
+  last = shapes.last() else return 0
+  earlier = shapes[..shapes.size - 1]
+  closings_in(earlier) + if last == :closed and earlier.last() != :closed { 1 } else { 0 }
+}
+
+// The most shapes that the word can need, besides its closures.
+pub spec fn openings_in(said: [Sound]) -> Int {
+  said.count(sound => sound is not :m | :b | :p) + said.count(sound => sound.glide is not none)
+}
+
+// With room for all of its shapes, each of the word's closures is seen by itself.
+pub spec fn closes_apart(shapes: [Shape], said: [Sound], hold: Int) -> Bool {
+  opaque
+  if shapes.size >= closing_time(closures_in(said), hold) + openings_in(said) * hold {
+    closings_in(shapes) == closures_in(said)
+  }
+}
+
+// With room for one more shape than its closures, a word that isn't just M, B and P opens the lips.
+pub spec fn opens(shapes: [Shape], said: [Sound], hold: Int) -> Bool {
+  opaque
+  if openings_in(said) > 0 and shapes.size >= closing_time(closures_in(said), hold) + hold {
+    any shape in shapes { shape is not :closed | :rest }
+  }
+}
+
+// Whether one of the sounds makes this shape.
+pub spec fn has_shape(said: [Sound], shape: Shape) -> Bool {
+  any sound in said { sound.shape == shape or sound.glide == shape }
+}
