@@ -5,6 +5,9 @@
   "always", so they do, on the frame in which the word starts, even if that takes the frame from the
   word beside it, whose sounds then share the frames that are left. When a word has more closures
   than frames, its lips stay closed throughout.
+- **Is a weak sound between two closures worth more than a strong vowel elsewhere?** Taken as no, by
+  the order below. So when "bumpy" has room for only one open shape, it keeps its IY, and its B and
+  MP are seen as one longer closure.
 - **How long is a long silence?** Taken as 0.3 seconds or more between one face's words.
 - **How brief is a flicker?** Taken as less than a twelfth of a second, to the nearest frame.
 - **How long and how smooth can a film be?** SPEC.md gives no limits. Times are read to the

@@ -1,7 +1,10 @@
 // Poses every face on every frame. The sheet and the picture are both made from this.
 import ./expression { Brows, Eyes }
 import ./glances { Gaze }
-import ./lip_rules { closes_during, closes_enough, is_steady, rests_in_silence }
+import ./lip_rules {
+  closes_during, closes_enough, closes_only_for_closures, holds_through_pauses, is_steady,
+  rests_in_silence, shows_word,
+}
 import ./lips
 import ./script { Face }
 import ./sounds { Shape }
@@ -31,9 +34,13 @@ spec fn is_in_sync(actor: Actor, fps: Fps, frames: Int) -> Bool {
   words = actor.face.words
   track.size == frames
     and rests_in_silence(track, words, fps)
+    and holds_through_pauses(track, words, fps)
+    and closes_only_for_closures(track, words, fps)
     and is_steady(track, hold_frames(fps))
     and every word in words {
-      closes_during(track, word, fps) and closes_enough(track, word, fps)
+      closes_during(track, word, fps)
+        and closes_enough(track, word, fps)
+        and shows_word(track, word, words, fps, hold_frames(fps))
     }
 }
 

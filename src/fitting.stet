@@ -1,8 +1,8 @@
 // Fits one word's sounds into its frames, and decides which to drop when they're too many.
 import ./fitting_rules {
-  are_cues_for, closes_apart, closings_in, follows_sounds, has_shape, is_fair_fit, openings_in,
-  opens, plays, closing_time, closures_come_first, closures_in, faintest_go_first, fills_the_room,
-  follow_on, glide_after, suits_its_sounds,
+  are_cues_for, closes_apart, closings_in, follows_sounds, has_shape, is_fair_fit, shows,
+  openings_in, opens, plays, closing_time, closures_come_first, closures_in, faintest_go_first,
+  fills_the_room, follow_on, glide_after, suits_its_sounds,
 }
 import ./lip_rules { is_steady }
 import ./sounds { Prominence, Shape, Sound }
@@ -293,11 +293,14 @@ pub fn fit(said: [Sound], frames: Size, hold: Size) -> List<Shape> {
   require not said.is_empty(), hold >= 1
   claim result.size == frames
   claim result.count(shape => shape == :closed) >= min(closures_in(said), frames)
-  claim follows_sounds(result, said, hold)
-  claim closes_apart(result, said, hold)
-  claim opens(result, said, hold)
+  claim shows(result, said, hold)
   claim every shape in result { has_shape(said, shape) }
-  claim if frames >= hold or closures_in(said) > 0 { is_steady(result, hold) }
+  claim if frames >= hold or closures_in(said) > 0 {
+    is_steady(result, hold)
+  } else {
+    every shape in result { shape == result[0] }
+  }
+
   claim if frames > 0 and said[0].shape == :closed { result[0] == :closed }
   claim if frames > 0 and said[said.size - 1].shape == :closed { result[frames - 1] == :closed }
 
@@ -321,6 +324,17 @@ pub fn fit(said: [Sound], frames: Size, hold: Size) -> List<Shape> {
   }
 
   prove every cue in cues { cue.shape != :rest }
+  prove if 0 < frames < hold and closures == 0 {
+    every shape in shapes { shape == shapes[0] }
+  } by {
+    prove last_long_enough(cues, lengths, frames)
+    prove is_steady(shapes, frames)
+    prove shapes[0] is not :closed | :rest
+  }
+
+  prove follows_sounds(shapes, said, hold)
+  prove closes_apart(shapes, said, hold)
+  prove opens(shapes, said, hold)
   prove if frames >= hold or closures > 0 { last_long_enough(cues, lengths, hold) }
   shapes
 }

@@ -146,3 +146,12 @@ pub spec fn opens(shapes: [Shape], said: [Sound], hold: Int) -> Bool {
 pub spec fn has_shape(said: [Sound], shape: Shape) -> Bool {
   any sound in said { sound.shape == shape or sound.glide == shape }
 }
+
+// All that's asked of the shapes on a word's frames.
+pub spec fn shows(shapes: [Shape], said: [Sound], hold: Int) -> Bool {
+  opaque
+  follows_sounds(shapes, said, hold)
+    and closes_apart(shapes, said, hold)
+    and opens(shapes, said, hold)
+    and every shape in shapes { has_shape(said, shape) }
+}

@@ -1,9 +1,16 @@
 // Chooses one face's mouth shape for every frame.
 import ./fitting
-import ./lip_rules { closes_during, closes_enough, is_steady, rests_in_silence }
+import ./fitting_rules { closures_in, has_shape, shows }
+import ./lip_rules {
+  closes_during, closes_enough, closes_only_for_closures, first_frame_after, frames_left_to,
+  holds_through_pauses, in_long_silence, in_short_pause, is_steady, is_taken, rests_in_silence,
+  shape_before, shows_word, takes, touches,
+}
 import ./script { Face, Word }
 import ./sounds { Shape, Sound }
 import ./timing { Fps, frame_at, hold_frames, nearest_frame }
+
+part proofs/lips
 
 const long_silence = 300  // milliseconds
 
@@ -17,8 +24,14 @@ pub fn runs_on(words: [Word], at: Size) -> Bool {
 // A word may be too brief to have a frame of its own. If it closes the lips, it takes the frame in
 // which it starts.
 fn taken_frames(words: [Word], fps: Fps) -> Set<Int> {
+  claim every frame: Int { result.has(frame) == is_taken(frame, words, fps) }
+
   var taken = Set<Int>()
-  for word in words {
+  for at, word in words {
+    invariant every frame: Int {
+      taken.has(frame) == any done in 0..at { takes(words[done], frame, fps) }
+    }
+
     is_brief = nearest_frame(word.start, fps) == nearest_frame(word.end, fps)
     if is_brief and word.sounds.any(sound => sound.shape == :closed) {
       taken.add(frame_at(word.start, fps))
@@ -44,13 +57,35 @@ fn own_frames(word: Word, taken: Set<Int>, fps: Fps) -> (Size, Size) {
 fn lay_out(face: Face, fps: Fps, frames: Size) -> List<Shape> {
   require every word in face.words { word.end * fps <= frames * 1000 }
   claim result.size == frames
+  claim closes_where_taken(result, face.words, fps) and has_only_words(result, face.words, fps)
+  claim every word in face.words { is_laid_out(result, word, face.words, fps, hold_frames(fps)) }
 
+  hold = hold_frames(fps)
   taken = taken_frames(face.words, fps)
   var track = List.filled(frames, Shape.rest)
-  for frame in taken { track[frame] = :closed }
-  for word in face.words {
+  for frame in taken {
+    invariant track.size == frames
+    invariant every at, shape in track {
+      shape == if taken.has(at) and not _rest.has(at) { :closed } else { :rest }
+    }
+
+    track[frame] = :closed
+  }
+
+  for at, word in face.words {
+    invariant track.size == frames
+    invariant closes_where_taken(track, face.words, fps)
+    invariant has_only_words(track, face.words, fps)
+    invariant every done in 0..at { is_laid_out(track, face.words[done], face.words, fps, hold) }
+
     (first, end) = own_frames(word, taken, fps)
-    track[first..end].copy_from(fitting.fit(word.sounds, end - first, hold_frames(fps)))
+    prove (first, end) == frames_left_to(word, face.words, fps)
+    shapes = fitting.fit(word.sounds, end - first, hold)
+    spec before = track
+    track[first..end].copy_from(shapes)
+    prove track[first..end] == shapes
+    prove is_fitted(shapes, word.sounds, hold)
+    proof after_word(before, track, face, at, fps, hold)
   }
 
   track
@@ -58,11 +93,22 @@ fn lay_out(face: Face, fps: Fps, frames: Size) -> List<Shape> {
 
 // The mouth keeps its shape through a short pause.
 fn bridge_pauses(edit track: List<Shape>, words: [Word], fps: Fps) {
-  claim track.size == (old track).size
+  proved require is_in_order(words)
+  claim is_bridged(track, old track, words, fps, track.size)
 
   for at, word in words {
+    invariant is_bridged(
+      track,
+      old track,
+      words,
+      fps,
+      if at == 0 { 0 } else { first_frame_after(words[at - 1].end, fps) },
+    )
+
     if not runs_on(words, at) { continue }
     for frame in max(nearest_frame(words[at - 1].end, fps), 1)..nearest_frame(word.start, fps) {
+      invariant is_bridged(track, old track, words, fps, frame)
+
       if track[frame] == :rest { track[frame] = track[frame - 1] }
     }
   }
@@ -73,13 +119,12 @@ fn bridge_pauses(edit track: List<Shape>, words: [Word], fps: Fps) {
 fn merge_flickers(wanted: [Shape], hold: Size) -> List<Shape> {
   require hold >= 1
   claim result.size == wanted.size and is_steady(result, hold)
-  claim every frame, shape in wanted {
-    if shape is :closed | :rest or lasts(wanted, frame, hold) { result[frame] == shape }
-  }
+  claim is_merged(result, wanted, hold)
 
   var track = List<Shape>(), showing = Shape.rest
   for frame, shape in wanted {
     invariant track.size == frame and showing == if frame == 0 { :rest } else { track[frame - 1] }
+    invariant is_merged(track, wanted, hold)
     invariant every done in 0..frame {
       if track[done] is not :closed | :rest and (done == 0 or track[done - 1] != track[done]) {
         lasts(wanted, done, hold)
@@ -107,10 +152,26 @@ pub fn mouths(face: Face, fps: Fps, frames: Size) -> List<Shape> {
   claim every word in face.words { closes_enough(result, word, fps) }
   claim rests_in_silence(result, face.words, fps)
   claim is_steady(result, hold_frames(fps))
+  claim every word in face.words { shows_word(result, word, face.words, fps, hold_frames(fps)) }
+  claim closes_only_for_closures(result, face.words, fps)
+  claim holds_through_pauses(result, face.words, fps)
 
+  hold = hold_frames(fps)
   var wanted = lay_out(face, fps, frames)
+  spec laid = wanted
+  proof words_are_in_order(face)
   bridge_pauses(edit wanted, face.words, fps)
-  merge_flickers(wanted, hold_frames(fps))
+  track = merge_flickers(wanted, hold)
+  proof frames_survive(laid, wanted, track, face.words, fps, hold)
+  prove every word in face.words {
+    closes_during(track, word, fps)
+      and closes_enough(track, word, fps)
+      and shows_word(track, word, face.words, fps, hold)
+  } by {
+    word_survives(laid, wanted, track, word, face.words, fps, hold)
+  }
+
+  track
 }
 
 // Returns each word's sounds that didn't get a frame in `track`, which came from `mouths`.

@@ -24,6 +24,7 @@ pub fn nearest_frame(time: FilmMillis, fps: Fps) -> Size { (time * fps + 500) / 
 // The fewest frames for which a mouth shape can be seen: about a twelfth of a second.
 pub fn hold_frames(fps: Fps) -> Size {
   claim result >= 1 and 12 * result + 6 > fps
+  claim result == 1 or 12 * result - 6 <= fps
 
   max((fps + 6) / 12, 1)
 }

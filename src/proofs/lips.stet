@@ -1,0 +1,304 @@
+// Says what each pass in lips.stet leaves, and why the passes together keep lip_rules.stet.
+part of lips
+
+spec fn is_in_order(words: [Word]) -> Bool {
+  every later in 0..words.size {
+    every earlier in 0..later { words[earlier].end <= words[later].start }
+  }
+}
+
+proof fn words_are_in_order(face: Face) { claim is_in_order(face.words) }
+
+spec fn closes_where_taken(track: [Shape], words: [Word], fps: Int) -> Bool {
+  every frame, shape in track {
+    if is_taken(frame, words, fps) { shape == :closed }
+  }
+}
+
+spec fn is_within(frame: Int, word: Word, fps: Int) -> Bool {
+  first_frame_after(word.start, fps) <= frame < first_frame_after(word.end, fps)
+}
+
+// Each shape is there because of a word.
+spec fn has_only_words(track: [Shape], words: [Word], fps: Int) -> Bool {
+  every frame, shape in track {
+    shape == :rest or shape == :closed and is_taken(frame, words, fps) or any word in words {
+      is_within(frame, word, fps) and has_shape(word.sounds, shape)
+    }
+  }
+}
+
+// What `fitting.fit` claims of its shapes.
+spec fn is_fitted(shapes: [Shape], said: [Sound], hold: Int) -> Bool {
+  opaque
+  shows(shapes, said, hold)
+    and shapes.count(shape => shape == :closed) >= min(closures_in(said), shapes.size)
+    and (every shape in shapes { has_shape(said, shape) })
+    and (is_steady(shapes, hold)
+      or shapes.size < hold
+        and closures_in(said) == 0
+        and every shape in shapes { shape == shapes[0] })
+    and (shapes.is_empty() or said.first() is not some(:m | :b | :p) or shapes[0] == :closed)
+    and (shapes.is_empty()
+      or said.last() is not some(:m | :b | :p)
+      or shapes[shapes.size - 1] == :closed)
+}
+
+spec fn is_laid_out(track: [Shape], word: Word, words: [Word], fps: Int, hold: Int) -> Bool {
+  (first, end) = frames_left_to(word, words, fps)
+  0 <= first <= end <= track.size and is_fitted(track[first..end], word.sounds, hold)
+}
+
+// A brief word can only take another's first or last frame.
+proof fn only_ends_are_taken(words: [Word], at: Int, frame: Int, fps: Fps) {
+  require is_in_order(words),
+    0 <= at < words.size,
+    is_within(frame, words[at], fps),
+    is_taken(frame, words, fps)
+  claim frame == first_frame_after(words[at].start, fps)
+    or frame == first_frame_after(words[at].end, fps) - 1
+}
+
+// Writing one word's frames spoils nothing that was there.
+proof fn after_word(before: [Shape], track: [Shape], face: Face, at: Int, fps: Fps, hold: Int) {
+  require 0 <= at < face.words.size, before.size == track.size
+  require closes_where_taken(before, face.words, fps), has_only_words(before, face.words, fps)
+  require every done in 0..at { is_laid_out(before, face.words[done], face.words, fps, hold) }
+  require is_laid_out(track, face.words[at], face.words, fps, hold)
+  require every frame, shape in track {
+    (first, end) = frames_left_to(face.words[at], face.words, fps)
+    first <= frame < end or shape == before[frame]
+  }
+
+  claim closes_where_taken(track, face.words, fps)
+  claim has_only_words(track, face.words, fps)
+  claim every done in 0..at { is_laid_out(track, face.words[done], face.words, fps, hold) }
+
+  words = face.words
+  word = words[at]
+  (first, end) = frames_left_to(word, words, fps)
+  words_are_in_order(face)
+  prove every frame in first..end {
+    is_within(frame, word, fps) and has_shape(word.sounds, track[frame])
+  } by {
+    prove track[first..end][frame - first] == track[frame]
+  }
+
+  prove every frame in first..end {
+    if is_taken(frame, words, fps) { track[frame] == :closed }
+  } by {
+    only_ends_are_taken(words, at, frame, fps)
+  }
+
+  prove every done in 0..at { is_laid_out(track, words[done], words, fps, hold) } by {
+    (from, to) = frames_left_to(words[done], words, fps)
+    prove first_frame_after(words[done].end, fps) <= first_frame_after(word.start, fps)
+    prove to <= first
+    prove track[from..to] == before[from..to]
+  }
+}
+
+spec fn is_paused(frame: Int, words: [Word], fps: Int) -> Bool {
+  any next in 1..words.size { in_short_pause(frame, words, next, fps) }
+}
+
+// Up to frame `end`, each resting frame in a short pause has the shape of the one before it.
+spec fn is_bridged(track: [Shape], laid: [Shape], words: [Word], fps: Int, end: Int) -> Bool {
+  track.size == laid.size and every frame, shape in track {
+    is_filled = frame < end and laid[frame] == :rest and is_paused(frame, words, fps)
+    shape == if is_filled { shape_before(track, frame) } else { laid[frame] }
+  }
+}
+
+spec fn stays(track: [Shape], frame: Int, hold: Int) -> Bool {
+  0 <= frame
+    and frame + hold <= track.size
+    and every later in frame..frame + hold { track[later] == track[frame] }
+}
+
+spec fn is_merged(track: [Shape], wanted: [Shape], hold: Int) -> Bool {
+  track.size <= wanted.size and every frame, shape in track {
+    is_kept = wanted[frame] is :closed | :rest or stays(wanted, frame, hold)
+    shape == if is_kept { wanted[frame] } else { shape_before(track, frame) }
+  }
+}
+
+// Merging leaves a stretch alone if nothing in it flickers.
+proof fn steady_frames_stay(
+  track: [Shape],
+  wanted: [Shape],
+  first: Int,
+  end: Int,
+  frame: Int,
+  hold: Int,
+) {
+  require hold >= 1,
+    0 <= first <= frame < end <= track.size,
+    is_merged(track, wanted, hold),
+    is_steady(wanted[first..end], hold)
+  claim track[frame] == wanted[frame]
+  decreases frame
+
+  if frame > first and wanted[frame - 1] == wanted[frame] {
+    steady_frames_stay(track, wanted, first, end, frame - 1, hold)
+  } else if wanted[frame] is not :closed | :rest {
+    stretch = wanted[first..end]
+    prove stretch[frame - first] == wanted[frame]
+    prove frame + hold <= end
+    prove every later in frame..frame + hold { wanted[later] == wanted[frame] } by {
+      prove stretch[later - first] == wanted[frame]
+    }
+  }
+}
+
+// Merging adds no change of shape.
+proof fn merging_adds_no_change(track: [Shape], wanted: [Shape], frame: Int, hold: Int) {
+  require hold >= 1, 0 <= frame < track.size, is_merged(track, wanted, hold)
+  claim track[frame] == shape_before(track, frame)
+    or track[frame] == wanted[frame] and wanted[frame] != shape_before(wanted, frame)
+
+  prove if frame > 0 and wanted[frame - 1] == wanted[frame] and stays(wanted, frame, hold) {
+    stays(wanted, frame - 1, hold)
+  }
+}
+
+proof fn one_shape(track: [Shape], first: Int, last: Int) {
+  require 0 <= first <= last < track.size,
+    every frame in first + 1..=last { track[frame] == track[frame - 1] }
+  claim track[last] == track[first]
+  decreases last
+
+  if last > first { one_shape(track, first, last - 1) }
+}
+
+proof fn silence_has_no_word(words: [Word], frame: Int, next: Int, fps: Fps) {
+  require is_in_order(words), in_long_silence(frame, words, next, fps)
+  claim every word in words { not touches(frame, word, fps) }
+  claim not is_paused(frame, words, fps)
+}
+
+proof fn word_touches_its_frames(word: Word, frame: Int, fps: Fps) {
+  claim if is_within(frame, word, fps) or takes(word, frame, fps) { touches(frame, word, fps) }
+}
+
+proof fn pause_has_no_word(words: [Word], frame: Int, next: Int, fps: Fps) {
+  require is_in_order(words), in_short_pause(frame, words, next, fps)
+  claim every word in words { not is_within(frame, word, fps) }
+}
+
+proof fn frames_survive(
+  laid: [Shape],
+  wanted: [Shape],
+  track: [Shape],
+  words: [Word],
+  fps: Fps,
+  hold: Int,
+) {
+  require hold >= 1, track.size == laid.size, is_in_order(words), has_only_words(laid, words, fps)
+  require is_bridged(wanted, laid, words, fps, laid.size), is_merged(track, wanted, hold)
+  claim rests_in_silence(track, words, fps)
+  claim closes_only_for_closures(track, words, fps)
+  claim holds_through_pauses(track, words, fps)
+
+  prove every frame in 0..track.size {
+    laid[frame] == :rest or any word in words {
+      touches(frame, word, fps) and has_shape(word.sounds, laid[frame])
+    }
+  } by {
+    prove every word in words {
+      if is_within(frame, word, fps) or takes(word, frame, fps) { touches(frame, word, fps) }
+    } by {
+      word_touches_its_frames(word, frame, fps)
+    }
+  }
+
+  prove every frame in 0..track.size {
+    every next in 0..=words.size {
+      if in_long_silence(frame, words, next, fps) { track[frame] == :rest }
+    }
+  } by {
+    silence_has_no_word(words, frame, next, fps)
+    prove wanted[frame] == :rest
+  }
+
+  prove every frame in 0..track.size {
+    track[frame] == shape_before(track, frame)
+      or track[frame] == laid[frame] and wanted[frame] != shape_before(wanted, frame)
+  } by {
+    merging_adds_no_change(track, wanted, frame, hold)
+  }
+
+  prove every frame in 0..track.size {
+    every next in 1..words.size {
+      if in_short_pause(frame, words, next, fps) and not is_taken(frame, words, fps) {
+        laid[frame] == :rest
+      }
+    }
+  } by {
+    pause_has_no_word(words, frame, next, fps)
+  }
+}
+
+proof fn word_survives(
+  laid: [Shape],
+  wanted: [Shape],
+  track: [Shape],
+  word: Word,
+  words: [Word],
+  fps: Fps,
+  hold: Int,
+) {
+  require hold >= 1, track.size == laid.size, words.has(word), word.end * fps <= track.size * 1000
+  require closes_where_taken(laid, words, fps), is_laid_out(laid, word, words, fps, hold)
+  require is_bridged(wanted, laid, words, fps, laid.size), is_merged(track, wanted, hold)
+  claim shows_word(track, word, words, fps, hold)
+  claim closes_enough(track, word, fps)
+  claim closes_during(track, word, fps)
+
+  (first, end) = frames_left_to(word, words, fps)
+  prove every frame in first..end { laid[frame] != :rest } by {
+    prove has_shape(word.sounds, laid[first..end][frame - first])
+  }
+
+  prove wanted[first..end] == laid[first..end]
+  prove if is_steady(laid[first..end], hold) { track[first..end] == laid[first..end] } by {
+    prove every frame in first..end { track[frame] == wanted[frame] } by {
+      steady_frames_stay(track, wanted, first, end, frame, hold)
+    }
+  }
+
+  if first < end and not is_steady(laid[first..end], hold) {
+    prove every frame in first..end { wanted[frame] == wanted[first] } by {
+      prove laid[first..end][frame - first] == laid[first..end][0]
+    }
+
+    prove every frame in first + 1..end { track[frame] == track[frame - 1] } by {
+      merging_adds_no_change(track, wanted, frame, hold)
+    }
+
+    prove every frame in first..end { track[frame] == track[first] } by {
+      one_shape(track, first, frame)
+    }
+
+    prove track[first] == shape_before(track, first) or track[first..end] == laid[first..end]
+  }
+
+  prove closes_where_taken(track, words, fps)
+  from = first_frame_after(word.start, fps)
+  to = first_frame_after(word.end, fps)
+  prove 0 <= from <= first <= end <= to <= track.size
+  prove track[from..to] == track[from..first] + track[first..end] + track[end..to]
+  prove track[from..first].count(shape => shape == :closed) == first - from
+  prove track[end..to].count(shape => shape == :closed) == to - end
+  prove closes_enough(track, word, fps)
+  if closures_in(word.sounds) > 0 {
+    if from == to {
+      prove takes(word, word.start * fps / 1000, fps)
+      word_touches_its_frames(word, word.start * fps / 1000, fps)
+      prove track[word.start * fps / 1000] == :closed
+    } else if track[from..to].find(:closed) is some(found) {
+      word_touches_its_frames(word, from + found, fps)
+      prove track[from + found] == :closed
+    }
+  }
+}
