@@ -42,7 +42,9 @@
 - A face blinks every two to five seconds, and raises its brows as it starts to speak after 1.5
   seconds of silence. The same script always gives the same film.
 - A speaker looks at whoever spoke before, and at the audience in the middle of a long phrase. When
-  two speak at once, the others look at the one who cut in. Half a second into a silence, all look
-  ahead.
+  two speak at once, the others look at the one who cut in, or at the one on the right if both
+  began together. A speaker keeps their attention through a pause of under 0.3 seconds, unless
+  another face starts a word in it, and then going on counts as cutting in. Half a second into a
+  silence, all look ahead.
 - The film ends on the first whole second that's at least half a second after the last word.
 - An output that would overwrite the script or the other output is refused.

@@ -1,6 +1,6 @@
 // Decides where each face looks. Faces are known by their place in the row, from the left.
 import ./lips
-import ./script { Face }
+import ./script { Face, Word }
 import ./timing { Fps, Millis, closing_pause, nearest_frame }
 
 // Left and right are the viewer's.
@@ -20,27 +20,31 @@ type Phrase { speaker: Size, start: Millis, end: Millis }
 // audience in between.
 const eye_contact = 700
 
-// Returns everyone's phrases, in the order in which they start.
-fn phrases(faces: [Face]) -> List<Phrase> {
-  var order = List<(Millis, Size, Size)>()
-  for speaker, face in faces {
-    for at, word in face.words { order.push((word.start, speaker, at)) }
-  }
-
-  var found = List<Phrase>(), latest_phrase = List.filled(faces.size, 0), latest_start = 0
-  for (start, speaker, at) in order.sorted() {
-    words = faces[speaker].words
-    if lips.runs_on(words, at) and latest_start < words[at - 1].end {
-      found[latest_phrase[speaker]].end = words[at].end
+// Returns one face's phrases. `starts` has the start of every face's words, in order.
+fn phrases_of(words: [Word], speaker: Size, starts: [Millis]) -> List<Phrase> {
+  var found = List<Phrase>()
+  for at, word in words {
+    if lips.runs_on(words, at) and not has_start_in(starts, words[at - 1].end, word.start) {
+      found[found.size - 1].end = word.end
     } else {
-      latest_phrase[speaker] = found.size
-      found.push(Phrase { speaker, start, end: words[at].end })
+      found.push(Phrase { speaker, start: word.start, end: word.end })
     }
-
-    latest_start = start
   }
 
   found
+}
+
+// Whether a word starts at `from` or later, but before `to`.
+fn has_start_in(starts: [Millis], from: Millis, to: Millis) -> Bool {
+  starts.get(starts.partition_point(start => start < from)) is some(next) and next < to
+}
+
+// Returns everyone's phrases, in the order in which they start, and in a tie from left to right.
+fn phrases(faces: [Face]) -> List<Phrase> {
+  starts = faces.flat_map(face => face.words.map(word => word.start)).sorted()
+  var found = List<Phrase>()
+  for speaker, face in faces { found.append(phrases_of(face.words, speaker, starts)) }
+  found.sorted_by(phrase => phrase.start)
 }
 
 // A speaker addresses whoever spoke before. The first one addresses whoever will answer.
