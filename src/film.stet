@@ -1,5 +1,6 @@
 // Poses every face on every frame. The sheet and the picture are both made from this.
 import ./expression { Brows, Eyes }
+import ./glance_rules { all_look_toward, is_anyone_speaking, listeners_watch }
 import ./glances { Gaze }
 import ./lip_rules {
   closes_during, closes_enough, closes_only_for_closures, holds_through_pauses, is_steady,
@@ -50,11 +51,19 @@ pub fn make(faces: [Face], fps: Fps) -> Film {
     actor.face == faces[place] and is_in_sync(actor, fps, result.seconds * fps)
   }
 
+  claim listeners_watch(faces, result.actors, fps, result.seconds * fps)
+
   seconds = length_in_seconds(faces)
   frames = seconds * fps
   focus = glances.focus(faces, fps, frames)
   var actors = List<Actor>()
   for place, face in faces {
+    invariant actors.size == place
+    invariant every done, actor in actors {
+      actor.poses.size == frames
+        and every frame, pose in actor.poses { pose.gaze == glances.gaze(done, focus[frame]) }
+    }
+
     mouths = lips.mouths(face, fps, frames)
     eyes = expression.blinks(place, fps, frames)
     brows = expression.brows(face.words, fps, frames)
@@ -67,6 +76,10 @@ pub fn make(faces: [Face], fps: Fps) -> Film {
 
     prove poses.map(pose => pose.mouth) == mouths
     actors.push(Actor { face, poses })
+  }
+
+  prove every frame, current in focus {
+    if current is some(held) { all_look_toward(held.speaker, actors, frame) }
   }
 
   Film { fps, seconds, actors }

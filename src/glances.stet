@@ -1,4 +1,6 @@
 // Decides where each face looks. Faces are known by their place in the row, from the left.
+import ./glance_rules { is_anyone_speaking, is_talking }
+import ./lip_rules { first_frame_after }
 import ./lips
 import ./script { Face, Word }
 import ./timing { Fps, Millis, closing_pause, nearest_frame }
@@ -20,10 +22,43 @@ type Phrase { speaker: Size, start: Millis, end: Millis }
 // audience in between.
 const eye_contact = 700
 
+spec fn spans(phrase: Phrase, frame: Int, fps: Int) -> Bool {
+  first_frame_after(phrase.start, fps) <= frame < first_frame_after(phrase.end, fps)
+}
+
+spec fn is_in_phrase(word: Word, all: [Phrase]) -> Bool {
+  any phrase in all { phrase.start <= word.start and word.end <= phrase.end }
+}
+
+// At any frame rate, the face is talking all through the phrase.
+spec fn is_all_talk(phrase: Phrase, words: [Word]) -> Bool {
+  every fps: Fps {
+    every frame: Int {
+      if spans(phrase, frame, fps) { is_talking(words, frame, fps) }
+    }
+  }
+}
+
+spec fn is_by_its_speaker(phrase: Phrase, faces: [Face]) -> Bool {
+  phrase.speaker < faces.size and is_all_talk(phrase, faces[phrase.speaker].words)
+}
+
 // Returns one face's phrases. `starts` has the start of every face's words, in order.
-fn phrases_of(words: [Word], speaker: Size, starts: [Millis]) -> List<Phrase> {
+fn phrases_of(face: Face, speaker: Size, starts: [Millis]) -> List<Phrase> {
+  claim every word in face.words { is_in_phrase(word, result) }
+  claim every phrase in result {
+    phrase.speaker == speaker and is_all_talk(phrase, face.words)
+  }
+
+  words = face.words
   var found = List<Phrase>()
   for at, word in words {
+    invariant at == 0
+      or found.size > 0
+        and found[found.size - 1].start < found[found.size - 1].end == words[at - 1].end
+    invariant every done in 0..at { is_in_phrase(words[done], found) }
+    invariant every phrase in found { phrase.speaker == speaker and is_all_talk(phrase, words) }
+
     if lips.runs_on(words, at) and not has_start_in(starts, words[at - 1].end, word.start) {
       found[found.size - 1].end = word.end
     } else {
@@ -41,9 +76,15 @@ fn has_start_in(starts: [Millis], from: Millis, to: Millis) -> Bool {
 
 // Returns everyone's phrases, in the order in which they start, and in a tie from left to right.
 fn phrases(faces: [Face]) -> List<Phrase> {
+  claim every face in faces {
+    every word in face.words { is_in_phrase(word, result) }
+  }
+
+  claim every phrase in result { is_by_its_speaker(phrase, faces) }
+
   starts = faces.flat_map(face => face.words.map(word => word.start)).sorted()
   var found = List<Phrase>()
-  for speaker, face in faces { found.append(phrases_of(face.words, speaker, starts)) }
+  for speaker, face in faces { found.append(phrases_of(face, speaker, starts)) }
   found.sorted_by(phrase => phrase.start)
 }
 
@@ -59,10 +100,19 @@ fn addressees(all: [Phrase]) -> List<Size?> {
   found
 }
 
+pub spec fn is_on_a_talker(current: Focus?, faces: [Face], frame: Int, fps: Int) -> Bool {
+  current is some(held)
+    and held.speaker < faces.size
+    and is_talking(faces[held.speaker].words, frame, fps)
+}
+
 // Returns the focus on each frame, which is none once nobody has spoken for a while. When two faces
 // speak at once, the one that cut in has it.
 pub fn focus(faces: [Face], fps: Fps, frames: Size) -> List<Focus?> {
   claim result.size == frames
+  claim every frame, current in result {
+    if is_anyone_speaking(faces, frame, fps) { is_on_a_talker(current, faces, frame, fps) }
+  }
 
   all = phrases(faces)
   addressed = addressees(all)
@@ -77,10 +127,22 @@ pub fn focus(faces: [Face], fps: Fps, frames: Size) -> List<Focus?> {
   }
 
   for at, phrase in all {
+    invariant every frame, current in track {
+      if any done in 0..at { spans(all[done], frame, fps) } {
+        is_on_a_talker(current, faces, frame, fps)
+      }
+    }
+
     first = nearest_frame(phrase.start, fps)
     end = nearest_frame(phrase.end, fps)
     contact = nearest_frame(eye_contact, fps)
     for frame in first..end {
+      invariant every other, current in track {
+        if first <= other < frame or any done in 0..at { spans(all[done], other, fps) } {
+          is_on_a_talker(current, faces, other, fps)
+        }
+      }
+
       looks_away = end - first >= 3 * contact and first + contact <= frame < end - contact
       addressee = if looks_away { none } else { addressed[at] }
       track[frame] = Focus { speaker: phrase.speaker, addressee }

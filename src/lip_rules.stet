@@ -12,6 +12,11 @@ pub spec fn touches(frame: Int, word: Word, fps: Int) -> Bool {
 // The first frame whose middle is after this time.
 pub spec fn first_frame_after(time: Int, fps: Int) -> Int { (time * fps + 500) / 1000 }
 
+// Whether the word is being said at the middle of this frame.
+pub spec fn is_within(frame: Int, word: Word, fps: Int) -> Bool {
+  first_frame_after(word.start, fps) <= frame < first_frame_after(word.end, fps)
+}
+
 // If the word has an M, B or P, the lips are closed on a frame that's on screen during it.
 pub spec fn closes_during(track: [Shape], word: Word, fps: Int) -> Bool {
   if word.sounds.any(sound => sound is :m | :b | :p) {

@@ -3,8 +3,8 @@ import ./fitting
 import ./fitting_rules { closures_in, has_shape, shows }
 import ./lip_rules {
   closes_during, closes_enough, closes_only_for_closures, first_frame_after, frames_left_to,
-  holds_through_pauses, in_long_silence, in_short_pause, is_steady, is_taken, rests_in_silence,
-  shape_before, shows_word, takes, touches,
+  holds_through_pauses, in_long_silence, in_short_pause, is_steady, is_taken, is_within,
+  rests_in_silence, shape_before, shows_word, takes, touches,
 }
 import ./script { Face, Word }
 import ./sounds { Shape, Sound }

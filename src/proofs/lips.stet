@@ -15,10 +15,6 @@ spec fn closes_where_taken(track: [Shape], words: [Word], fps: Int) -> Bool {
   }
 }
 
-spec fn is_within(frame: Int, word: Word, fps: Int) -> Bool {
-  first_frame_after(word.start, fps) <= frame < first_frame_after(word.end, fps)
-}
-
 // Each shape is there because of a word.
 spec fn has_only_words(track: [Shape], words: [Word], fps: Int) -> Bool {
   every frame, shape in track {
