@@ -8,6 +8,8 @@
 - **Is a weak sound between two closures worth more than a strong vowel elsewhere?** Taken as no, by
   the order below. So when "bumpy" has room for only one open shape, it keeps its IY, and its B and
   MP are seen as one longer closure.
+- **Does a `say` correction reach inside a longer word?** Taken as only before one ending: 's, 'm,
+  'd, 'll, 're, 've or n't. "Zoe-Ann", "Zoes" and "Zoe'd've" are other words, which need their own.
 - **How long is a long silence?** Taken as 0.3 seconds or more between one face's words.
 - **How brief is a flicker?** Taken as less than a twelfth of a second, to the nearest frame.
 - **How long and how smooth can a film be?** SPEC.md gives no limits. Times are read to the
@@ -35,7 +37,8 @@
   correction, since a wrong guess could miss an M, B or P. Accents are fine.
 - A word with no vowels, such as BBC, is spelled out, unless it's a noise such as "hmm" or "brrr".
 - A `say` correction ignores case and the punctuation around a word, and carries over to endings
-  such as 's. A word's own correction beats it. Two that disagree are a mistake.
+  such as 's, even after punctuation, as in "Jr.'s". A word's own correction beats it. Two that
+  disagree are a mistake.
 - Names ignore case. With no `cast` line, faces stand in the order in which the script names them.
   With one, any other name is a mistake.
 - A comment is a line that starts with #, or follows a # that has a space on each side.

@@ -74,3 +74,81 @@ test "a damaged script is read or refused" (position: u16, inserted: Text, remov
   at = Int(position) % text.size
   _ = read("{text[..at]}{inserted}{text[min(at + removed, text.size)..]}") catch _ { return }
 }
+
+test "a correction reaches a word whose punctuation comes before its ending" {
+  expect heard("say Zoe = Z OW IY\n0 1 Mia: {each("*Zoe*'s", "“Zoe”’s")}") == ["Z OW IY Z"]
+  expect heard("say Jr. = JH UW N Y ER\n0 1 Mia: Jr.'s") == ["JH UW N Y ER Z"]
+}
+
+test "a correction for a word with its ending beats one for the word alone" {
+  expect heard("say do = D UW\nsay don't = D OW N\n0 1 Mia: Don’t\n1 2 do") == ["D OW N", "D UW"]
+}
+
+// These are a regular word, an irregular one, a word with an accent, and initials.
+table Stem | lower: Str | upper: Str {
+  lamp     | "lamp"     | "LAMP"
+  one      | "one"      | "One"
+  zoe      | "zoë"      | "ZOË"
+  bbc      | "bbc"      | "BBC"
+}
+
+table Ending | letters: Str | names: Str {
+  bare       | ""           | ""
+  has        | "'s"         | " Z"
+  am         | "’m"         | " M"
+  had        | "'D"         | " D"
+  will       | "'ll"        | " L"
+  are        | "’re"        | " ER"
+  have       | "'ve"        | " V"
+  negative   | "n't"        | " N T"
+}
+
+table Marks | before: Str | between: Str | after: Str {
+  plain     | ""          | ""           | ""
+  quoted    | "“"         | ""           | "?”"
+  starred   | "*"         | "*"          | ","
+}
+
+type Said = List<Sound> where it.size > 0
+type Spoken { is_ben: Bool, stem: Stem, is_upper: Bool, ending: Ending, marks: Marks, own: Said? }
+
+fn Spoken.text(self) -> Text {
+  letters = if @is_upper { @stem.upper } else { @stem.lower }
+  "{@marks.before}{letters}{@marks.between}{@ending.letters}{@marks.after}"
+}
+
+test "each word has its own correction, or else the script's, or else the guess" (
+  first: Spoken,
+  rest: List<Spoken>,
+  says: List<(Stem, Said, u8)>,
+) {
+  // The words are written last first, and the corrections go anywhere among them.
+  speech = [first] + rest
+  var lines = List<Text>(), corrected = Map<Stem, Text>()
+  for at, word in reverse speech {
+    own = if word.own is some(said) { " = {sounds.write(said)}" } else { "" }
+    name = if word.is_ben { "Ben" } else { "Mia" }
+    lines.push("{at} {at + 1} {name}: {word.text()}{own} # not = M")
+  }
+
+  for (stem, said, position) in says {
+    names = corrected.get_or_insert(stem, sounds.write(said))
+    lines.insert(Int(position) % (lines.size + 1), "say {stem.upper}. = {names}")
+  }
+
+  faces = read("cast Mia, Ben\n{lines.join("\n")}")
+  expect faces.sum(face => face.words.size) == speech.size
+  for at, word in speech {
+    found = faces[Int(word.is_ben)].words.first_where(each => each.start == at * 1000)
+      else panic("every word is read")
+    expected = if word.own is some(said) {
+      sounds.write(said)
+    } else if corrected.get(word.stem) is some(names) {
+      "{names}{word.ending.names}"
+    } else {
+      sounds.write(spelling.guess(word.text()) else panic("each stem can be guessed"))
+    }
+
+    expect found.text == word.text() and sounds.write(found.sounds) == expected
+  }
+}

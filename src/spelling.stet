@@ -168,14 +168,15 @@ pub fn guess(word: Str) -> List<Sound>? {
 }
 
 // Prefers a correction to a guess. Corrections are found by `key`, and one for "Zoe" also covers
-// "Zoe's".
+// "Zoe's" and "*Zoe*'s".
 pub fn pronounce(word: Str, corrections: Map<Text, List<Sound>>) -> List<Sound>? {
   claim if corrections.get(key(word)) is some(corrected) { result == corrected }
 
   word_key = key(word)
   if corrections.get(word_key) is some(corrected) { return corrected }
   for ending, said in contractions {
-    if word_key.strip_suffix(ending) is some(stem) and corrections.get(stem) is some(corrected) {
+    if word_key.strip_suffix(ending) is some(stem)
+        and corrections.get(key(stem)) is some(corrected) {
       return corrected + said
     }
   }
