@@ -4,6 +4,8 @@ import ./sounds { Sound }
 import ./spelling
 import ./timing { Millis }
 
+part script_rules
+
 pub data Word { text: Text, start: Millis, end: Millis, sounds: List<Sound>, line: Int }
   where start < end and not sounds.is_empty()
 
@@ -48,14 +50,11 @@ pub fn Problem.message(self) -> Text {
 
 type Speaker { name: Text, words: List<Word> = [] }
 
-// What has been read so far. Speakers are found by `unicode.name_key`, and corrections by
-// `spelling.key`.
-type Draft {
-  speakers: Map<Text, Speaker> = Map(),
-  has_cast: Bool = false,
-  current: Text? = none,
-  corrections: Map<Text, List<Sound>> = Map(),
-}
+// The sounds that `say` lines give, by each word's `spelling.key`.
+type Corrections = Map<Text, List<Sound>>
+
+// What has been read so far. Speakers are found by `unicode.name_key`.
+type Draft { speakers: Map<Text, Speaker> = Map(), has_cast: Bool = false, current: Text? = none }
 
 fn without_comment(line: Str) -> Str {
   text = unicode.trim(line)
@@ -81,18 +80,37 @@ fn read_sounds(names: Str) -> List<Sound> {
   said
 }
 
-// Reads the WORD = SOUNDS that follows `say`.
-fn Draft.add_correction(edit self, text: Str) {
-  (spelled, some(names)) = text.cut('=') else fail Problem.bad_correction
+data Correction { word: Text, key: Text, sounds: List<Sound> }
+
+// Reads `say WORD = SOUNDS`, or returns none for any other kind of line.
+fn read_correction(line: Str) -> Correction? {
+  ("say", rest) = cut_first_word(without_comment(line)) else return none
+  (spelled, some(names)) = rest.cut('=') else fail Problem.bad_correction
   word = one_word(spelled)
-  said = read_sounds(names)
-  if @corrections.get_or_insert(spelling.key(word), said) != said {
-    fail Problem.corrected_twice(word)
+  Correction { word, key: spelling.key(word), sounds: read_sounds(names) }
+}
+
+fn read_corrections(lines: [Str]) -> Corrections {
+  claim if succeeds { are_corrections_in(result, lines) }
+
+  var corrections = Corrections()
+  for index, line in lines {
+    invariant are_corrections_in(corrections, lines[..index])
+
+    found = read_correction(line) catch problem { fail Mistake { line: index + 1, problem } }
+    correction = found else continue
+    if corrections.get_or_insert(correction.key, correction.sounds) != correction.sounds {
+      fail Mistake { line: index + 1, problem: :corrected_twice(correction.word) }
+    }
   }
+
+  corrections
 }
 
 // Reads the NAME, NAME that follows `cast`.
 fn Draft.add_cast(edit self, names: Str) {
+  claim adds_no_word(self, old self)
+
   if not @speakers.is_empty() { fail Problem.bad_cast }
   @has_cast = true
   for name in names.split(',') {
@@ -103,6 +121,8 @@ fn Draft.add_cast(edit self, names: Str) {
 }
 
 fn Draft.change_speaker(edit self, name: Str) {
+  claim adds_no_word(self, old self)
+
   key = unicode.name_key(name)
   if key.is_empty() { fail Problem.bad_line }
   if not @speakers.has(key) {
@@ -114,7 +134,9 @@ fn Draft.change_speaker(edit self, name: Str) {
 }
 
 // Reads START END NAME: WORD = SOUNDS. With no name, the speaker is the same as for the word above.
-fn Draft.add_word(edit self, text: Str, line: Int) {
+fn Draft.add_word(edit self, text: Str, line: Int, corrections: Corrections) {
+  claim only_adds_corrected(self, old self, text, line, corrections)
+
   (start_text, after_start) = cut_first_word(text)
   (end_text, label) = cut_first_word(after_start)
   if label.is_empty() { fail Problem.bad_line }
@@ -134,22 +156,28 @@ fn Draft.add_word(edit self, text: Str, line: Int) {
   said = if correction is some(names) {
     read_sounds(names)
   } else {
-    spelling.pronounce(word, @corrections) else fail Problem.unguessable(word)
+    spelling.pronounce(word, corrections) else fail Problem.unguessable(word)
   }
 
   edit speaker = @speakers.get(current) else panic("the current speaker was added")
   speaker.words.push(Word { text: word, start, end, sounds: said, line })
 }
 
-fn Draft.add_line(edit self, text: Str, line: Int) {
+fn Draft.add_line(edit self, text: Str, line: Int, corrections: Corrections) {
+  claim only_adds_corrected(self, old self, text, line, corrections)
+
   match cut_first_word(text) {
     ("", _) | ("say", _) => {}
     ("cast", names) => @add_cast(names)
-    else => @add_word(text, line)
+    else => @add_word(text, line, corrections)
   }
 }
 
 fn Speaker.face(self) -> Face {
+  claim if succeeds {
+    every word in result.words { @words.has(word) }
+  }
+
   words = @words.sorted_by(word => word.start)
   for at in 1..words.size {
     if words[at].start < words[at - 1].end {
@@ -160,19 +188,28 @@ fn Speaker.face(self) -> Face {
   Face { name: @name, words }
 }
 
+fn lines_of(text: Str) -> List<Str> { text.trim_prefix("\u{feff}").lines() }
+
 // Returns the faces from left to right.
 pub fn read(text: Str) -> List<Face> {
-  lines = text.trim_prefix("\u{feff}").lines()
-  var draft = Draft {}
-
-  // Corrections are read first, so that each applies to the whole script.
-  for index, line in lines {
-    ("say", rest) = cut_first_word(without_comment(line)) else continue
-    draft.add_correction(rest) catch problem { fail Mistake { line: index + 1, problem } }
+  claim if succeeds {
+    lines = lines_of(text)
+    corrections = read_corrections(lines)
+    every face in result {
+      every word in face.words { is_corrected(word, lines, corrections) }
+    }
   }
 
+  // Corrections are read first, so that each applies to the whole script.
+  lines = lines_of(text)
+  corrections = read_corrections(lines)
+  var draft = Draft {}
   for index, line in lines {
-    draft.add_line(without_comment(line), index + 1) catch problem {
+    invariant every _, speaker in draft.speakers {
+      every word in speaker.words { is_corrected(word, lines, corrections) }
+    }
+
+    draft.add_line(without_comment(line), index + 1, corrections) catch problem {
       fail Mistake { line: index + 1, problem }
     }
   }

@@ -167,10 +167,32 @@ pub fn guess(word: Str) -> List<Sound>? {
   if said.is_empty() { none } else { said }
 }
 
+// Whether the word is a corrected one with this ending added.
+spec fn has_corrected_stem(word: Str, ending: Str, corrections: Map<Text, List<Sound>>) -> Bool {
+  key(word).strip_suffix(ending) is some(stem) and corrections.has(key(stem))
+}
+
+// If the word has a correction, these are its sounds. Failing that, if it's a corrected word with
+// an ending, they're that correction and then the ending's sounds.
+pub spec fn obeys(word: Str, heard: [Sound], corrections: Map<Text, List<Sound>>) -> Bool {
+  if corrections.get(key(word)) is some(corrected) { return heard == corrected }
+  (every ending, _ in contractions { not has_corrected_stem(word, ending, corrections) })
+    or any ending, said in contractions {
+      key(word).strip_suffix(ending) is some(stem)
+        and corrections.get(key(stem)) is some(corrected)
+        and heard == corrected + said
+    }
+}
+
 // Prefers a correction to a guess. Corrections are found by `key`, and one for "Zoe" also covers
 // "Zoe's" and "*Zoe*'s".
 pub fn pronounce(word: Str, corrections: Map<Text, List<Sound>>) -> List<Sound>? {
   claim if corrections.get(key(word)) is some(corrected) { result == corrected }
+  claim if result is some(heard) {
+    obeys(word, heard, corrections)
+  } else {
+    every ending, _ in contractions { not has_corrected_stem(word, ending, corrections) }
+  }
 
   word_key = key(word)
   if corrections.get(word_key) is some(corrected) { return corrected }
