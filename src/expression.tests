@@ -24,3 +24,13 @@ test "a face keeps blinking, and its eyes never stay shut" (place: u8, fps: Fps)
 }
 
 test "faces don't blink in step" { expect blinks(0, 24, 240) != blinks(1, 24, 240) }
+
+test "the eyes stay open for at least two seconds between blinks" (place: u8, fps: Fps) {
+  runs = blinks(place, fps, 60 * fps).chunks_by(eyes => eyes == :open)
+  expect runs[1..runs.size - 1].all(run => run[0] != :open or run.size >= 2 * fps)
+}
+
+test "a turn starts after exactly a second and a half of silence" {
+  expect raised("0 0.5 Mia: so\n2 2.5 it") == "^^^-----^^^---------"
+  expect raised("0 0.5 Mia: so\n1.999 2.5 it") == "^^^-----------------"
+}

@@ -20,8 +20,20 @@ pub data Film { fps: Fps, seconds: Size, actors: List<Actor> }
 
 pub fn Film.frames(self) -> Size { @seconds * @fps }
 
+// This is the first whole second that's at least half a second after every word.
+spec fn has_length(faces: [Face], seconds: Int) -> Bool {
+  (every face in faces {
+    every word in face.words { word.end + 500 <= seconds * 1000 }
+  })
+    and (seconds == 1 or any face in faces {
+      any word in face.words { word.end + 500 > (seconds - 1) * 1000 }
+    })
+}
+
 // The film is a whole number of seconds long, so that a player needn't round its length.
 fn length_in_seconds(faces: [Face]) -> Size {
+  claim has_length(faces, result)
+
   var end = 0
   for face in faces {
     for word in face.words { end = max(end, word.end) }
@@ -51,6 +63,7 @@ pub fn make(faces: [Face], fps: Fps) -> Film {
     actor.face == faces[place] and is_in_sync(actor, fps, result.seconds * fps)
   }
 
+  claim has_length(faces, result.seconds)
   claim listeners_watch(faces, result.actors, fps, result.seconds * fps)
 
   seconds = length_in_seconds(faces)
