@@ -72,10 +72,6 @@ pub fn make(faces: [Face], fps: Fps) -> Film {
   var actors = List<Actor>()
   for place, face in faces {
     invariant actors.size == place
-    invariant every done, actor in actors {
-      actor.poses.size == frames
-        and every frame, pose in actor.poses { pose.gaze == glances.gaze(done, focus[frame]) }
-    }
 
     mouths = lips.mouths(face, fps, frames)
     eyes = expression.blinks(place, fps, frames)

@@ -1,11 +1,13 @@
 // Fits one word's sounds into its frames, and decides which to drop when they're too many.
 import ./fitting_rules {
-  are_cues_for, closes_apart, closings_in, follows_sounds, has_shape, is_fair_fit, shows,
-  openings_in, opens, plays, closing_time, closures_come_first, closures_in, faintest_go_first,
-  fills_the_room, follow_on, glide_after, suits_its_sounds,
+  are_cues_for, closes_apart, closing_time, closings_in, closures_come_first, closures_in,
+  faintest_go_first, fills_the_room, follow_on, follows_sounds, glide_after, has_shape, is_fair_fit,
+  openings_in, opens, plays, shows, suits_its_sounds,
 }
 import ./lip_rules { is_steady }
 import ./sounds { Prominence, Shape, Sound }
+
+part proofs/fitting
 
 // A shape for the mouth to make, and the sounds that it shows. The end of a glide shows none.
 pub data Cue { shape: Shape, prominence: Prominence, sounds: List<Sound> }
@@ -38,7 +40,6 @@ fn add_cue(edit cues: List<Cue>, take cue: Cue) {
   spec end = cues.size - 1
   prove cues[..end] == (old cues)[..end]
   prove cues == cues[..end] + [cues[end]]
-  prove if cues.size == (old cues).size { old cues == cues[..end] + [(old cues)[end]] }
   prove suits_its_sounds(cues[end])
   prove every at in 0..=end { glide_after(cues, at) == glide_after(old cues, at) }
 }
@@ -60,7 +61,7 @@ pub fn cues_for(said: [Sound]) -> List<Cue> {
     invariant cues.is_empty() == (at == 0)
     invariant are_cues_for(cues, said[..at])
     invariant cues.size <= closures_in(said[..at]) + openings_in(said[..at])
-    invariant if openings_in(said[..at]) > 0 { cues.size > closures_in(said[..at]) }
+    invariant cues.size >= closures_in(said[..at]) + Int(openings_in(said[..at]) > 0)
     invariant every cue in cues { has_shape(said, cue.shape) }
     invariant if at > 0 { cues[0].shape == said[0].shape }
     invariant cues.count(cue => cue.shape == :closed) == closures_in(said[..at])
@@ -68,6 +69,9 @@ pub fn cues_for(said: [Sound]) -> List<Cue> {
       (cues[cues.size - 1].shape == :closed) == (said[at - 1] is :m | :b | :p)
     }
 
+    // This step makes the proof quicker.
+    prove openings_in(said[..at + 1])
+      == openings_in(said[..at]) + Int(sound.shape != :closed) + Int(sound.glide is not none)
     add_cue(edit cues, Cue { shape: sound.shape, prominence: sound.prominence, sounds: [sound] })
     if sound.glide is some(shape) {
       add_cue(edit cues, Cue { shape, prominence: :faint, sounds: [] })
@@ -111,10 +115,8 @@ fn choose(cues: [Cue], room: Size) -> List<Bool> {
     invariant is_fair(cues, kept)
     invariant left > 0
       and kept.count(is_kept => is_kept) + left == cues.count(cue => cue.shape == :closed) + room
-    invariant every done, other in cues { kept[done] or other.prominence.rank < rank }
 
     for at, cue in cues {
-      invariant is_fair(cues, kept)
       invariant left > 0
         and kept.count(is_kept => is_kept) + left
           == cues.count(each => each.shape == :closed) + room
@@ -198,28 +200,6 @@ pub fn share_frames(cues: [Cue], frames: Size, hold: Size) -> List<Size> {
   lengths
 }
 
-proof fn one_run(shapes: [Shape], from: Int, shape: Shape) {
-  require 0 <= from < shapes.size, every at in from..shapes.size { shapes[at] == shape }
-  claim closings_in(shapes)
-    == closings_in(shapes[..from]) + Int(shape == :closed and shapes[..from].last() != :closed)
-  decreases shapes.size
-
-  if from < shapes.size - 1 { one_run(shapes[..shapes.size - 1], from, shape) }
-}
-
-proof fn more_than_closures(cues: [Cue], lengths: [Size]) {
-  require lengths.size == cues.size
-  claim if lengths.count(length => length > 0) > cues.count(cue => cue.shape == :closed) {
-    any at, cue in cues { cue.shape != :closed and lengths[at] > 0 }
-  }
-}
-
-spec fn last_long_enough(cues: [Cue], lengths: [Size], hold: Int) -> Bool {
-  lengths.size == cues.size and every at, cue in cues {
-    cue.shape == :closed or lengths[at] == 0 or lengths[at] >= hold
-  }
-}
-
 // Shows each cue in turn, for its length.
 fn play(cues: [Cue], lengths: [Size]) -> List<Shape> {
   require lengths.size == cues.size
@@ -243,29 +223,8 @@ fn play(cues: [Cue], lengths: [Size]) -> List<Shape> {
 
   var shapes = List<Shape>()
   for at, cue in cues {
-    invariant every hold: Size {
-      if last_long_enough(cues, lengths, hold) { is_steady(shapes, hold) }
-    }
-
     invariant shapes.size == lengths[..at].sum()
-    invariant every done in 0..at {
-      0 <= lengths[..done].sum() and lengths[..done].sum() + lengths[done] <= shapes.size
-    }
-
-    invariant every done in 0..at {
-      every frame, shape in shapes {
-        if lengths[..done].sum() <= frame < lengths[..done].sum() + lengths[done] {
-          shape == cues[done].shape
-        }
-      }
-    }
-
-    invariant every shape in shapes {
-      any done in 0..at { cues[done].shape == shape and lengths[done] > 0 }
-    }
-
-    invariant every done in 0..at { lengths[done] == 0 or shapes.has(cues[done].shape) }
-    invariant if every any_at, each in cues { each.shape != :closed or lengths[any_at] > 0 } {
+    invariant if every other, each in cues { each.shape != :closed or lengths[other] > 0 } {
       shapes.count(shape => shape == :closed) >= cues[..at].count(each => each.shape == :closed)
     }
 
@@ -276,7 +235,6 @@ fn play(cues: [Cue], lengths: [Size]) -> List<Shape> {
 
     spec before = shapes
     shapes.grow_by(lengths[at], cue.shape)
-    prove shapes[..before.size] == before
     prove if lengths[at] > 0 {
       closings_in(shapes)
         == closings_in(before) + Int(cue.shape == :closed and before.last() != :closed)

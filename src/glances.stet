@@ -56,8 +56,6 @@ fn phrases_of(face: Face, speaker: Size, starts: [Millis]) -> List<Phrase> {
     invariant at == 0
       or found.size > 0
         and found[found.size - 1].start < found[found.size - 1].end == words[at - 1].end
-    invariant every done in 0..at { is_in_phrase(words[done], found) }
-    invariant every phrase in found { phrase.speaker == speaker and is_all_talk(phrase, words) }
 
     if lips.runs_on(words, at) and not has_start_in(starts, words[at - 1].end, word.start) {
       found[found.size - 1].end = word.end
@@ -127,12 +125,6 @@ pub fn focus(faces: [Face], fps: Fps, frames: Size) -> List<Focus?> {
   }
 
   for at, phrase in all {
-    invariant every frame, current in track {
-      if any done in 0..at { spans(all[done], frame, fps) } {
-        is_on_a_talker(current, faces, frame, fps)
-      }
-    }
-
     first = nearest_frame(phrase.start, fps)
     end = nearest_frame(phrase.end, fps)
     contact = nearest_frame(eye_contact, fps)

@@ -79,7 +79,10 @@ fn lay_out(face: Face, fps: Fps, frames: Size) -> List<Shape> {
     invariant every done in 0..at { is_laid_out(track, face.words[done], face.words, fps, hold) }
 
     (first, end) = own_frames(word, taken, fps)
-    prove (first, end) == frames_left_to(word, face.words, fps)
+    prove (first, end) == frames_left_to(word, face.words, fps) by {
+      owns_what_is_left(word, face.words, taken, fps)
+    }
+
     shapes = fitting.fit(word.sounds, end - first, hold)
     spec before = track
     track[first..end].copy_from(shapes)
@@ -124,7 +127,6 @@ fn merge_flickers(wanted: [Shape], hold: Size) -> List<Shape> {
   var track = List<Shape>(), showing = Shape.rest
   for frame, shape in wanted {
     invariant track.size == frame and showing == if frame == 0 { :rest } else { track[frame - 1] }
-    invariant is_merged(track, wanted, hold)
     invariant every done in 0..frame {
       if track[done] is not :closed | :rest and (done == 0 or track[done - 1] != track[done]) {
         lasts(wanted, done, hold)
@@ -159,7 +161,6 @@ pub fn mouths(face: Face, fps: Fps, frames: Size) -> List<Shape> {
   hold = hold_frames(fps)
   var wanted = lay_out(face, fps, frames)
   spec laid = wanted
-  proof words_are_in_order(face)
   bridge_pauses(edit wanted, face.words, fps)
   track = merge_flickers(wanted, hold)
   proof frames_survive(laid, wanted, track, face.words, fps, hold)

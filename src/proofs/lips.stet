@@ -45,14 +45,9 @@ spec fn is_laid_out(track: [Shape], word: Word, words: [Word], fps: Int, hold: I
   0 <= first <= end <= track.size and is_fitted(track[first..end], word.sounds, hold)
 }
 
-// A brief word can only take another's first or last frame.
-proof fn only_ends_are_taken(words: [Word], at: Int, frame: Int, fps: Fps) {
-  require is_in_order(words),
-    0 <= at < words.size,
-    is_within(frame, words[at], fps),
-    is_taken(frame, words, fps)
-  claim frame == first_frame_after(words[at].start, fps)
-    or frame == first_frame_after(words[at].end, fps) - 1
+proof fn owns_what_is_left(word: Word, words: [Word], taken: Set<Int>, fps: Fps) {
+  require every frame: Int { taken.has(frame) == is_taken(frame, words, fps) }
+  claim own_frames(word, taken, fps) == frames_left_to(word, words, fps)
 }
 
 // Writing one word's frames spoils nothing that was there.
@@ -76,21 +71,6 @@ proof fn after_word(before: [Shape], track: [Shape], face: Face, at: Int, fps: F
   words_are_in_order(face)
   prove every frame in first..end {
     is_within(frame, word, fps) and has_shape(word.sounds, track[frame])
-  } by {
-    prove track[first..end][frame - first] == track[frame]
-  }
-
-  prove every frame in first..end {
-    if is_taken(frame, words, fps) { track[frame] == :closed }
-  } by {
-    only_ends_are_taken(words, at, frame, fps)
-  }
-
-  prove every done in 0..at { is_laid_out(track, words[done], words, fps, hold) } by {
-    (from, to) = frames_left_to(words[done], words, fps)
-    prove first_frame_after(words[done].end, fps) <= first_frame_after(word.start, fps)
-    prove to <= first
-    prove track[from..to] == before[from..to]
   }
 }
 
@@ -119,52 +99,11 @@ spec fn is_merged(track: [Shape], wanted: [Shape], hold: Int) -> Bool {
   }
 }
 
-// Merging leaves a stretch alone if nothing in it flickers.
-proof fn steady_frames_stay(
-  track: [Shape],
-  wanted: [Shape],
-  first: Int,
-  end: Int,
-  frame: Int,
-  hold: Int,
-) {
-  require hold >= 1,
-    0 <= first <= frame < end <= track.size,
-    is_merged(track, wanted, hold),
-    is_steady(wanted[first..end], hold)
-  claim track[frame] == wanted[frame]
-  decreases frame
-
-  if frame > first and wanted[frame - 1] == wanted[frame] {
-    steady_frames_stay(track, wanted, first, end, frame - 1, hold)
-  } else if wanted[frame] is not :closed | :rest {
-    stretch = wanted[first..end]
-    prove stretch[frame - first] == wanted[frame]
-    prove frame + hold <= end
-    prove every later in frame..frame + hold { wanted[later] == wanted[frame] } by {
-      prove stretch[later - first] == wanted[frame]
-    }
-  }
-}
-
 // Merging adds no change of shape.
 proof fn merging_adds_no_change(track: [Shape], wanted: [Shape], frame: Int, hold: Int) {
   require hold >= 1, 0 <= frame < track.size, is_merged(track, wanted, hold)
   claim track[frame] == shape_before(track, frame)
     or track[frame] == wanted[frame] and wanted[frame] != shape_before(wanted, frame)
-
-  prove if frame > 0 and wanted[frame - 1] == wanted[frame] and stays(wanted, frame, hold) {
-    stays(wanted, frame - 1, hold)
-  }
-}
-
-proof fn one_shape(track: [Shape], first: Int, last: Int) {
-  require 0 <= first <= last < track.size,
-    every frame in first + 1..=last { track[frame] == track[frame - 1] }
-  claim track[last] == track[first]
-  decreases last
-
-  if last > first { one_shape(track, first, last - 1) }
 }
 
 proof fn silence_has_no_word(words: [Word], frame: Int, next: Int, fps: Fps) {
@@ -182,6 +121,7 @@ proof fn pause_has_no_word(words: [Word], frame: Int, next: Int, fps: Fps) {
   claim every word in words { not is_within(frame, word, fps) }
 }
 
+// The rules about single frames hold once the pauses are bridged and the flickers merged.
 proof fn frames_survive(
   laid: [Shape],
   wanted: [Shape],
@@ -235,6 +175,7 @@ proof fn frames_survive(
   }
 }
 
+// So do the rules about each word.
 proof fn word_survives(
   laid: [Shape],
   wanted: [Shape],
@@ -256,45 +197,25 @@ proof fn word_survives(
     prove has_shape(word.sounds, laid[first..end][frame - first])
   }
 
-  prove wanted[first..end] == laid[first..end]
   prove if is_steady(laid[first..end], hold) { track[first..end] == laid[first..end] } by {
-    prove every frame in first..end { track[frame] == wanted[frame] } by {
-      steady_frames_stay(track, wanted, first, end, frame, hold)
-    }
+    prove every frame in first..end { track[frame] == wanted[frame] }
   }
 
   if first < end and not is_steady(laid[first..end], hold) {
-    prove every frame in first..end { wanted[frame] == wanted[first] } by {
-      prove laid[first..end][frame - first] == laid[first..end][0]
-    }
-
-    prove every frame in first + 1..end { track[frame] == track[frame - 1] } by {
-      merging_adds_no_change(track, wanted, frame, hold)
-    }
-
-    prove every frame in first..end { track[frame] == track[first] } by {
-      one_shape(track, first, frame)
-    }
-
-    prove track[first] == shape_before(track, first) or track[first..end] == laid[first..end]
+    prove every frame in first..end { wanted[frame] == wanted[first] }
+    prove every frame in first..end { track[frame] == track[first] }
   }
 
   prove closes_where_taken(track, words, fps)
   from = first_frame_after(word.start, fps)
   to = first_frame_after(word.end, fps)
-  prove 0 <= from <= first <= end <= to <= track.size
   prove track[from..to] == track[from..first] + track[first..end] + track[end..to]
-  prove track[from..first].count(shape => shape == :closed) == first - from
-  prove track[end..to].count(shape => shape == :closed) == to - end
-  prove closes_enough(track, word, fps)
   if closures_in(word.sounds) > 0 {
     if from == to {
       prove takes(word, word.start * fps / 1000, fps)
-      word_touches_its_frames(word, word.start * fps / 1000, fps)
-      prove track[word.start * fps / 1000] == :closed
     } else if track[from..to].find(:closed) is some(found) {
-      word_touches_its_frames(word, from + found, fps)
-      prove track[from + found] == :closed
+      // This is the frame on which the lips close.
+      prove track[from + found] == :closed and touches(from + found, word, fps)
     }
   }
 }

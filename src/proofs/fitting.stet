@@ -1,0 +1,27 @@
+// Lemmas for the claims in fitting.stet.
+part of fitting
+
+// A run of one shape adds at most one closing.
+proof fn one_run(shapes: [Shape], from: Int, shape: Shape) {
+  require 0 <= from < shapes.size, every at in from..shapes.size { shapes[at] == shape }
+  claim closings_in(shapes)
+    == closings_in(shapes[..from]) + Int(shape == :closed and shapes[..from].last() != :closed)
+  decreases shapes.size
+
+  if from < shapes.size - 1 { one_run(shapes[..shapes.size - 1], from, shape) }
+}
+
+// If more cues are shown than there are closures, one of them is an open shape.
+proof fn more_than_closures(cues: [Cue], lengths: [Size]) {
+  require lengths.size == cues.size
+  claim if lengths.count(length => length > 0) > cues.count(cue => cue.shape == :closed) {
+    any at, cue in cues { cue.shape != :closed and lengths[at] > 0 }
+  }
+}
+
+// Each open shape is either dropped or held.
+spec fn last_long_enough(cues: [Cue], lengths: [Size], hold: Int) -> Bool {
+  lengths.size == cues.size and every at, cue in cues {
+    cue.shape == :closed or lengths[at] == 0 or lengths[at] >= hold
+  }
+}
