@@ -45,3 +45,8 @@ pub proof fn ranks_follow_the_order(first: Sound, second: Sound) {
   claim (first.prominence.rank > second.prominence.rank)
     == (keeping_order(first) < keeping_order(second))
 }
+
+// The end of a glide is faint, so this puts it in the last group.
+pub proof fn faint_sounds_are_last(sound: Sound) {
+  claim (sound.prominence == :faint) == (keeping_order(sound) == 7)
+}
