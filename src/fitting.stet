@@ -69,9 +69,8 @@ pub fn cues_for(said: [Sound]) -> List<Cue> {
       (cues[cues.size - 1].shape == :closed) == (said[at - 1] is :m | :b | :p)
     }
 
-    // This step makes the proof quicker.
-    prove openings_in(said[..at + 1])
-      == openings_in(said[..at]) + Int(sound.shape != :closed) + Int(sound.glide is not none)
+    // Without this lemma, the proof is slow, and a harmless edit can lose it.
+    proof one_more_sound(said, at)
     add_cue(edit cues, Cue { shape: sound.shape, prominence: sound.prominence, sounds: [sound] })
     if sound.glide is some(shape) {
       add_cue(edit cues, Cue { shape, prominence: :faint, sounds: [] })

@@ -25,3 +25,18 @@ spec fn last_long_enough(cues: [Cue], lengths: [Size], hold: Int) -> Bool {
     cue.shape == :closed or lengths[at] == 0 or lengths[at] >= hold
   }
 }
+
+// What the next sound adds to a word's closures and openings.
+proof fn one_more_sound(said: [Sound], at: Int) {
+  require 0 <= at < said.size
+  claim (said[at].shape == :closed) == (said[at] is :m | :b | :p)
+  claim if said[at].glide is some(shape) {
+    shape != :closed and said[at].shape != :closed and shape != said[at].shape
+  }
+
+  claim closures_in(said[..at + 1])
+    == closures_in(said[..at])
+      + Int(said[at].shape == :closed and (at == 0 or said[at - 1] is not :m | :b | :p))
+  claim openings_in(said[..at + 1])
+    == openings_in(said[..at]) + Int(said[at].shape != :closed) + Int(said[at].glide is not none)
+}
