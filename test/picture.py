@@ -11,6 +11,12 @@ from pathlib import Path
 from player import Player, tag
 
 WALK = Path(__file__).resolve().parent.parent / "examples" / "walk.txt"
+PEN = {
+    "stroke": "#33262b",
+    "stroke-width": "4",
+    "stroke-linecap": "round",
+    "stroke-linejoin": "round",
+}
 
 # Faces that talk over each other, one that starts at once, and one that never speaks.
 QUARREL = """cast Al, Bo, Cy, Di
@@ -112,7 +118,6 @@ def check_film(script, names, seconds, fps):
     return rows
 
 
-PEN = {"stroke": "#33262b", "stroke-width": "4", "stroke-linecap": "round", "stroke-linejoin": "round"}
 DRAWINGS = chart_drawings()
 Path("quarrel.txt").write_text(QUARREL)
 
