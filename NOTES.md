@@ -31,8 +31,9 @@
   hissing sounds; T, D, N, R and Y; and last K, G, NG, HH and the ends of sliding vowels. In a tie,
   the earlier sound stays. The weak vowels are AH, ER and IH, TH includes DH, and the hissing sounds
   are S, Z, SH, ZH, CH and JH. The vowels that slide are AW, AY, EY, OW and OY.
-- Closed lips may be briefer than other shapes. A shape that would flicker is replaced by the one
-  before it, and a mouth keeps its shape through a pause of under 0.3 seconds.
+- Closed lips are allowed half the time of other shapes, and may have less. A shape that would
+  flicker is replaced by the one before it, and a mouth keeps its shape through a pause of under 0.3
+  seconds.
 - A word with digits, signs or letters outside the English alphabet is refused until it has a
   correction, since a wrong guess could miss an M, B or P. Accents are fine.
 - A word with no vowels, such as BBC, is spelled out, unless it's a noise such as "hmm" or "brrr".
@@ -49,5 +50,6 @@
   began together. A speaker keeps their attention through a pause of under 0.3 seconds, unless
   another face starts a word in it, and then going on counts as cutting in. Half a second into a
   silence, all look ahead.
+- A speech balloon has the face's latest word, and goes half a second after that word ends.
 - The film ends on the first whole second that's at least half a second after the last word.
 - An output that would overwrite the script or the other output is refused.

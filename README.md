@@ -15,6 +15,7 @@ face's pose on every frame.
 - `sounds` lists the sounds of each word, and those that were dropped for lack of frames. Its lines
   are script lines, so you can correct one and paste it back.
 - `chart` draws the ten mouth shapes, with the name and an example of each sound.
+  examples/chart.svg is a copy.
 
 It exits with 1 for a mistake in the script, 2 for a bad command line or a file that it can't read,
 and 3 if it couldn't write.
@@ -46,25 +47,62 @@ ends in ? or !, or has stars around it. The sounds' names are ARPAbet's, as on t
 
 ## What's proved
 
-These hold for the poses that the sheet and the SVG are made from, for any words and frame rate:
-- Every face has exactly one mouth shape on every frame.
+**Mouths.** These hold for the poses that the sheet and the SVG are made from, for any words and
+frame rate. A *hold* is a twelfth of a second, to the nearest frame, and at least one frame.
+- Every face has exactly one mouth shape on every frame, and the film ends on the first whole second
+  that's at least half a second after the last word.
 - If a word's sounds include M, B or P, the lips are closed on a frame during that word. The word
   has at least as many closed frames as it has separate closures, or else all its frames are closed.
+- The lips start to close only during a word that has an M, B or P.
 - A mouth rests on every frame that's wholly before its first word, after its last, or in a silence
-  of 0.3 seconds or more.
-- Every shape but closed and resting lips stays for a twelfth of a second, to the nearest frame.
+  of 0.3 seconds or more. In a shorter pause it keeps its shape, unless a closure takes the frame.
+- Every shape but closed and resting lips stays for at least a hold.
 
-When a word's frames are shared out, no other shape gets one while a closure goes without, and no
-shape is dropped in favor of a less prominent one, closures aside. A shape can still be lost after
-that, to a neighboring word's closure or because it would flicker.
+**Words.** These hold for each word's frames in those same poses, less any that it gave up to the
+closure of a neighbor that's shorter than a frame.
+- They show the shapes of the word's sounds, in order, and no others. Sounds in a row that look
+  alike share a shape, which counts as the most noticeable of them.
+- No other shape is shown while a closure goes without a frame. Of the others, none is dropped in
+  favor of a less noticeable one, or of a later one that's as noticeable.
+- Once each closure has half a hold, rounded up, the word shows as many other shapes as it has holds
+  left for. So with room for one, the lips open, and with room for all, none is dropped and each
+  separate closure is seen by itself. With less, two closures may run together (see NOTES.md).
 
-Looking up a word that has a `say` correction gives that correction.
+The exception is a word with no closure and less than a hold, which may instead just keep the shape
+that came before it, even if that's closed lips.
+
+**Sounds.** Every sound has the shape, the glide and the place in NOTES.md's order that
+src/sound_rules.stet lists. That list is written apart from the table that the program uses.
+
+**Glances.** On every frame on which a word is being said, all the other faces look toward one face
+that's saying a word, or is in a pause of under 0.3 seconds between two. Which face that is, when
+there are several, is only tested.
+
+**Corrections.** In a script that's accepted, a word with its own correction has those sounds.
+Otherwise, if a `say` line anywhere in the script is for that word, it has that line's sounds.
+Failing that, if one is for the word without its ending, it has those and then the ending's. These
+claims use the program's own code to split a line, read the sounds' names, ignore case and
+punctuation, and list the endings, so those jobs are only tested.
 
 ## What's only tested
 
 - Guessing sounds from spelling. English being what it is, some guesses are wrong.
-- Reading the script, including its corrections. That a face's words are in order and don't overlap
-  is checked on every run.
-- That no sound is dropped when there's room for all of them, and the list of dropped sounds.
-- Blinks, brows, glances and speech balloons.
-- Writing the sheet and the SVG, and that the two agree on every frame.
+- That each line of a script becomes a word with the right text, times and speaker, and that
+  mistakes are refused.
+- How a word's spare frames are divided among its shapes, and the list of dropped sounds.
+- That listeners look at the face that cut in, which is compared with a plain model on generated
+  talk. Also where a speaker looks, and where everyone looks in a silence.
+- Blinks, brows and speech balloons.
+- The command line, and that the sheet lists the poses, which is tried on generated talk.
+- That the SVG shows what the sheet says. test/picture.py plays every frame of two scripts at five
+  frame rates, and checks that each face shows just the chart's drawing for its mouth, along with
+  its eyes, brows, gaze and balloon. test/browser.py has Chromium paint each mouth and each kind of
+  eyes, and is skipped if there's no Chromium. Both need python3. No other browser is tried.
+- That each drawing looks like its name was judged by eye. A test holds the chart to
+  examples/chart.svg, so save that again, and look at it, if you change a drawing.
+
+## What's checked on every run
+
+A face's words are in order and don't overlap, and each ends after it starts and has some sound. An
+index or a sum that the compiler couldn't prove safe is checked too, and stops the program if it's
+out of range. The proofs cover the runs that finish.
