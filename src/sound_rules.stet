@@ -1,6 +1,6 @@
 // What each sound has to look like, and when it may be dropped. This is written from the chart and
 // NOTES.md, apart from the table in sounds.stet, so that a slip in either one stops the proof.
-import ./sounds { Shape, Sound }
+part of sounds
 
 spec fn shape_for(sound: Sound) -> Shape {
   match sound {

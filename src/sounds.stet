@@ -1,5 +1,7 @@
 // The sounds of English, and the mouth shapes that show them.
 
+part sound_rules
+
 pub type Shape = rest | closed | open | ajar | wide | round | pucker | teeth | bite | tongue
 
 // How much a viewer would miss a sound, from least to most. When a word is short of frames, the
