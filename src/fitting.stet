@@ -39,9 +39,6 @@ fn add_cue(edit cues: List<Cue>, take cue: Cue) {
 
   spec end = cues.size - 1
   prove cues[..end] == (old cues)[..end]
-  prove cues == cues[..end] + [cues[end]]
-  prove suits_its_sounds(cues[end])
-  prove every at in 0..=end { glide_after(cues, at) == glide_after(old cues, at) }
 }
 
 pub fn cues_for(said: [Sound]) -> List<Cue> {
@@ -58,11 +55,10 @@ pub fn cues_for(said: [Sound]) -> List<Cue> {
 
   var cues = List<Cue>()
   for at, sound in said {
-    invariant cues.is_empty() == (at == 0)
+    // The cues so far are those of the sounds so far.
     invariant are_cues_for(cues, said[..at])
     invariant cues.size <= closures_in(said[..at]) + openings_in(said[..at])
     invariant cues.size >= closures_in(said[..at]) + Int(openings_in(said[..at]) > 0)
-    invariant every cue in cues { has_shape(said, cue.shape) }
     invariant if at > 0 { cues[0].shape == said[0].shape }
     invariant cues.count(cue => cue.shape == :closed) == closures_in(said[..at])
     invariant if at > 0 {

@@ -64,7 +64,6 @@ fn lay_out(face: Face, fps: Fps, frames: Size) -> List<Shape> {
   taken = taken_frames(face.words, fps)
   var track = List.filled(frames, Shape.rest)
   for frame in taken {
-    invariant track.size == frames
     invariant every at, shape in track {
       shape == if taken.has(at) and not _rest.has(at) { :closed } else { :rest }
     }
@@ -73,9 +72,8 @@ fn lay_out(face: Face, fps: Fps, frames: Size) -> List<Shape> {
   }
 
   for at, word in face.words {
-    invariant track.size == frames
-    invariant closes_where_taken(track, face.words, fps)
-    invariant has_only_words(track, face.words, fps)
+    // Each word leaves the taken frames closed, and adds only its own shapes.
+    invariant closes_where_taken(track, face.words, fps) and has_only_words(track, face.words, fps)
     invariant every done in 0..at { is_laid_out(track, face.words[done], face.words, fps, hold) }
 
     (first, end) = own_frames(word, taken, fps)
@@ -86,8 +84,6 @@ fn lay_out(face: Face, fps: Fps, frames: Size) -> List<Shape> {
     shapes = fitting.fit(word.sounds, end - first, hold)
     spec before = track
     track[first..end].copy_from(shapes)
-    prove track[first..end] == shapes
-    prove is_fitted(shapes, word.sounds, hold)
     proof after_word(before, track, face, at, fps, hold)
   }
 

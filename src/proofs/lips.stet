@@ -206,7 +206,6 @@ proof fn word_survives(
     prove every frame in first..end { track[frame] == track[first] }
   }
 
-  prove closes_where_taken(track, words, fps)
   from = first_frame_after(word.start, fps)
   to = first_frame_after(word.end, fps)
   prove track[from..to] == track[from..first] + track[first..end] + track[end..to]
