@@ -7,3 +7,8 @@ printf '0 0.5 Mia: me\n0.5 1 Ben: oh\n' > talk.txt
 test "$(wc -l < talk.csv)" -eq 97
 grep -q '^0,0.000,Mia,closed' talk.csv
 "$PROGRAM" chart | grep -q "as in father"
+
+# The script is safe when it comes through standard input, too.
+cp talk.txt before.txt
+"$PROGRAM" animate - --svg talk.txt < talk.txt || test $? -eq 2
+cmp talk.txt before.txt
