@@ -52,4 +52,5 @@
   silence, all look ahead.
 - A speech balloon has the face's latest word, and goes half a second after that word ends.
 - The film ends on the first whole second that's at least half a second after the last word.
-- An output that would overwrite the script or the other output is refused.
+- An output that would overwrite the script or the other output is refused, even if it's the same
+  file by way of `-` and the shell's `<` or `>`.

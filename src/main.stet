@@ -49,9 +49,15 @@ fn read_film(file: cli.FileOrDash, fps: Fps) -> Film {
   film.make(faces, fps)
 }
 
-fn is_same_file(first: cli.FileOrDash, second: cli.FileOrDash) -> Bool {
-  (some(a), some(b)) = (first.path(), second.path()) else return false
-  io.is_same_file(a, b) catch e { fail Failure.bad_file("{e}") }
+// A dash may stand for a file too, since the shell can redirect it.
+fn output_path(file: cli.FileOrDash) -> Path { file.path() else "/dev/stdout" }
+
+// Only a regular file can be overwritten. A terminal may be both read and written.
+fn would_overwrite(output: cli.FileOrDash, input: cli.FileOrDash) -> Bool {
+  path: Path = input.path() else "/dev/stdin"
+  (io.stat(path)?.kind == :file and io.is_same_file(path, output_path(output))) catch e {
+    fail Failure.bad_file("{e}")
+  }
 }
 
 fn write(file: cli.FileOrDash, fill: fn(fn([u8]) fails io.Error) fails io.Error) {
@@ -60,14 +66,18 @@ fn write(file: cli.FileOrDash, fill: fn(fn([u8]) fails io.Error) fails io.Error)
 
 fn refuse_shared_output(options: Animate) {
   (some(svg), some(csv)) = (options.svg, options.sheet) else return
-  if svg.text() == csv.text() or is_same_file(svg, csv) {
+  is_one_file = io.is_same_file(output_path(svg), output_path(csv)) catch e {
+    fail Failure.bad_file("{e}")
+  }
+
+  if svg.text() == csv.text() or is_one_file {
     fail Failure.bad_file("--svg and --sheet have to go to different places")
   }
 }
 
 fn animate(file: cli.FileOrDash, options: Animate) {
   for output in [options.svg, options.sheet] {
-    if output is some(named) and is_same_file(file, named) {
+    if output is some(named) and would_overwrite(named, file) {
       fail Failure.bad_file("that would overwrite the script")
     }
   }
