@@ -152,3 +152,14 @@ test "each word has its own correction, or else the script's, or else the guess"
     expect found.text == word.text() and sounds.write(found.sounds) == expected
   }
 }
+
+test "a slip in a speaker's spacing doesn't give the words to another face" {
+  talk = "0 1 Mr Owl: a\n1 2 Ben: b\n2 3 Mia: c"
+  expect read(
+    "{talk}\n3 4 {each("Ben:d", "Zoe:d", "Ben:", "Ben: # = HH AE SH")}\n4 5 e"
+  ) fails Mistake { line: 4, .. }
+}
+
+test "the spaces within a name don't make another face" {
+  expect outline("0 1 Mr Owl: a\n1 2 Mr{each("  ", "\t", "\u{a0}")}Owl: b") == "Mr Owl: a b"
+}
