@@ -163,3 +163,44 @@ test "a slip in a speaker's spacing doesn't give the words to another face" {
 test "the spaces within a name don't make another face" {
   expect outline("0 1 Mr Owl: a\n1 2 Mr{each("  ", "\t", "\u{a0}")}Owl: b") == "Mr Owl: a b"
 }
+
+table Gap | text: Str {
+  missing | ""
+  single  | " "
+  double  | "  "
+  tab     | "\t"
+  hard    | "\u{a0}"
+}
+
+table Name | first: Str | last: Str {
+  mia      | "Mia"      | ""
+  owl      | "Mr"       | "Owl"
+  robot    | "R2"       | ""
+}
+
+type Turn { name: Name, inside: Gap, before_colon: Gap, after_colon: Gap, is_number: Bool }
+
+fn Turn.text(self) -> Text {
+  inside = if @inside == :missing { " " } else { @inside.text }
+  name = if @name.last.is_empty() { "{@name.first}" } else { "{@name.first}{inside}{@name.last}" }
+  "{name}{@before_colon.text}:{@after_colon.text}{if @is_number { "3:30 = TH" } else { "hi" }}"
+}
+
+test "however a speaker is spaced, the word is that face's or the line is refused" (
+  turns: List<Turn>,
+) {
+  var text = "0 1 Zoe: so", expected = Map<Name, List<Int>>()
+  for at, turn in turns {
+    longer = "{text}\n{at + 1} {at + 2} {turn.text()}"
+    _ = read(longer) catch _ {
+      expect turn.after_colon is :missing | :hard
+      continue
+    }
+
+    text = longer
+    expected.get_or_insert(turn.name, []).push((at + 1) * 1000)
+  }
+
+  expect read(text).map(face => face.words.map(word => Int(word.start)))
+    == [[0]] + expected.values()
+}
