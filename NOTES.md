@@ -40,8 +40,10 @@
 - A `say` correction ignores case and the punctuation around a word, and carries over to endings
   such as 's, even after punctuation, as in "Jr.'s". A word's own correction beats it. Two that
   disagree are a mistake.
-- Names ignore case. With no `cast` line, faces stand in the order in which the script names them.
-  With one, any other name is a mistake.
+- Names ignore case and the kind or number of spaces within them. With no `cast` line, faces stand
+  in the order in which the script names them. With one, any other name is a mistake.
+- A word that looks like a mistyped speaker is refused, as "Ben:hello" is, or "Ben:" once there's a
+  face called Ben. To have it said, put its speaker before it.
 - A comment is a line that starts with #, or follows a # that has a space on each side.
 - A face blinks every two to five seconds, and raises its brows as it starts to speak after 1.5
   seconds of silence. The same script always gives the same film.

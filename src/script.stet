@@ -20,6 +20,7 @@ pub type Problem =
   | bad_time(Text)
   | ends_too_soon
   | no_speaker
+  | unclear_speaker(Text)
   | not_one_word(Text)
   | unguessable(Text)
   | overlap(other_line: Int)
@@ -37,6 +38,8 @@ pub fn Problem.message(self) -> Text {
     :bad_time(text) => "'{text}' isn't a time in seconds from 0 to 86400"
     :ends_too_soon => "a word has to end after it starts"
     :no_speaker => "the first word needs its speaker, as in Mia: Hello"
+    :unclear_speaker(text) =>
+      "'{text}' looks like a speaker, so write NAME: WORD, with a space after the colon"
     :not_one_word(text) => "expected one word, or NAME: WORD, but found '{text}'"
     :unguessable(text) => "can't guess how '{text}' sounds, so write it in letters, or add = SOUNDS"
     :overlap(other_line) => "this face is still saying the word on line {other_line}"
@@ -53,8 +56,11 @@ type Speaker { name: Text, words: List<Word> = [] }
 // The sounds that `say` lines give, by each word's `spelling.key`.
 type Corrections = Map<Text, List<Sound>>
 
-// What has been read so far. Speakers are found by `unicode.name_key`.
+// What has been read so far. Speakers are found by `speaker_key`.
 type Draft { speakers: Map<Text, Speaker> = Map(), has_cast: Bool = false, current: Text? = none }
+
+// Names are the same if they differ only in case or spacing.
+fn speaker_key(name: Str) -> Text { unicode.name_key(unicode.words(name).join(" ")) }
 
 fn without_comment(line: Str) -> Str {
   text = unicode.trim(line)
@@ -114,7 +120,7 @@ fn Draft.add_cast(edit self, names: Str) {
   if not @speakers.is_empty() { fail Problem.bad_cast }
   @has_cast = true
   for name in names.split(',') {
-    key = unicode.name_key(name)
+    key = speaker_key(name)
     if key.is_empty() or @speakers.has(key) { fail Problem.bad_cast }
     @speakers[key] = Speaker { name: unicode.trim(name) }
   }
@@ -123,7 +129,7 @@ fn Draft.add_cast(edit self, names: Str) {
 fn Draft.change_speaker(edit self, name: Str) {
   claim adds_no_word(self, old self)
 
-  key = unicode.name_key(name)
+  key = speaker_key(name)
   if key.is_empty() { fail Problem.bad_line }
   if not @speakers.has(key) {
     if @has_cast { fail Problem.not_in_cast(name) }
@@ -131,6 +137,14 @@ fn Draft.change_speaker(edit self, name: Str) {
   }
 
   @current = key
+}
+
+// Whether this may be NAME: WORD without its space or its word, unlike "3:30" or "these:".
+fn Draft.may_name_speaker(self, text: Str) -> Bool {
+  (name, some(rest)) = text.cut(':') else return false
+  @speakers.has(speaker_key(name))
+    or name.chars.any(unicode.is_letter)
+      and rest.chars.any(c => unicode.is_letter(c) or unicode.is_digit(c))
 }
 
 // Reads START END NAME: WORD = SOUNDS. With no name, the speaker is the same as for the word above.
@@ -149,6 +163,8 @@ fn Draft.add_word(edit self, text: Str, line: Int, corrections: Corrections) {
   if spoken.cut(':') is (name, some(rest)) and rest.trim_start().size < rest.size {
     @change_speaker(unicode.trim(name))
     spoken = rest
+  } else if @may_name_speaker(spoken) {
+    fail Problem.unclear_speaker(spoken)
   }
 
   word = one_word(spoken)

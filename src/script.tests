@@ -157,7 +157,12 @@ test "a slip in a speaker's spacing doesn't give the words to another face" {
   talk = "0 1 Mr Owl: a\n1 2 Ben: b\n2 3 Mia: c"
   expect read(
     "{talk}\n3 4 {each("Ben:d", "Zoe:d", "Ben:", "Ben: # = HH AE SH")}\n4 5 e"
-  ) fails Mistake { line: 4, .. }
+  ) fails Mistake { line: 4, problem: :unclear_speaker(_) }
+}
+
+test "a word may have a colon, though one that looks like a speaker needs its own" {
+  expect outline("0 1 Mia: a\n1 2 3:30pm = TH\n2 3 these:”\n3 4 Mia: Mia:\n4 5 Mia: Re:Zero")
+    == "Mia: a 3:30pm these:” Mia: Re:Zero"
 }
 
 test "the spaces within a name don't make another face" {
