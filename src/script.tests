@@ -209,3 +209,17 @@ test "however a speaker is spaced, the word is that face's or the line is refuse
   expect read(text).map(face => face.words.map(word => Int(word.start)))
     == [[0]] + expected.values()
 }
+
+test "a correction for a number doesn't reach one with a minus sign or a point" {
+  expect read("say 5 = F AY V\n0 1 Mia: {each("-5", ".5")}") fails Mistake {
+    line: 2,
+    problem: :unguessable(_),
+  }
+
+  expect heard("say 5 = F AY V\nsay .5 = P OY N T F AY V\n0 1 Mia: .5.\n1 2 5.")
+    == ["P OY N T F AY V", "F AY V"]
+}
+
+test "a correction for one sign doesn't reach another" {
+  expect read("say / = OW V ER\n0 1 Mia: -") fails Mistake { line: 2, problem: :unguessable("-") }
+}
