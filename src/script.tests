@@ -223,3 +223,25 @@ test "a correction for a number doesn't reach one with a minus sign or a point" 
 test "a correction for one sign doesn't reach another" {
   expect read("say / = OW V ER\n0 1 Mia: -") fails Mistake { line: 2, problem: :unguessable("-") }
 }
+
+// No two of these are read aloud in the same way.
+const readings = """
+  5 -5 –5 .5 -.5 0.5 $5 -$5 ½ -½
+  5% 5％ 5‰ #5 §5 ¶5 5\u{2032} 5\u{2033}
+  + - * / % & : . ...
+  """
+
+test "a correction reaches the word that it's for, and no word that's read differently" {
+  for corrected in readings.words() {
+    for word in readings.words() {
+      found = read("say {corrected} = M\n0 1 Mia: {word}") catch _ { [] }
+      expect (corrected, word, found.size) == (corrected, word, Int(word == corrected))
+    }
+  }
+}
+
+test "a number keeps its correction within punctuation" {
+  number = each("5", "-5", ".5", "-$5", "5‰")
+  (before, after) = each(("(", ")."), ("“", "?”"), ("*", "*,"), ("—", "-"))
+  expect heard("say {number} = M\n0 1 Mia: {before}{number}{after}") == ["M"]
+}
