@@ -40,6 +40,8 @@
 - A `say` correction ignores case and the punctuation around a word, and carries over to endings
   such as 's, even after punctuation, as in "Jr.'s". A word's own correction beats it. Two that
   disagree are a mistake.
+- A dash or a dot before a number is part of it, so 5, -5 and .5 each need their own correction. So
+  does each word that's only punctuation, such as / or -.
 - Names ignore case and the kind or number of spaces within them. With no `cast` line, faces stand
   in the order in which the script names them. With one, any other name is a mistake.
 - A word that looks like a mistyped speaker is refused, as "Ben:hello" is, or "Ben:" once there's a

@@ -135,15 +135,32 @@ fn is_noise(letters: Str) -> Bool {
   any at in 2..letters.size { letters[at] == letters[at - 1] == letters[at - 2] }
 }
 
-// Punctuation that isn't read aloud, unlike these few signs.
+// Unicode counts these as punctuation, but they're read aloud. The last two are primes.
+const spoken_signs = "%&@#％＆＠＃٪‰‱§¶\u{2032}\u{2033}"
+
+// Punctuation that isn't read aloud.
 fn is_silent_mark(c: Char) -> Bool {
-  unicode.category(c).label.starts_with("P") and c is not '%' | '&' | '@' | '#'
+  unicode.category(c).label.starts_with("P") and not spoken_signs.chars.has(c)
+}
+
+// Leaves out the punctuation around a word. A minus sign or a point before a number is part of it,
+// and a word such as "/" is nothing but its marks.
+fn without_marks(word: Str) -> Text {
+  (before, rest) = unicode.split_prefix_where(word, is_silent_mark)
+  bare = unicode.trim_where(rest, is_silent_mark)
+  first = bare.chars.first() else return word
+  if unicode.is_letter(first) { return bare }
+
+  var signs = ""
+  for c in before.chars {
+    if c is '-' | '–' | '.' { signs.push_char(c) }
+  }
+
+  signs + bare
 }
 
 // The form in which two spellings of one word are the same: "Don’t!" and "don't" have one key.
-pub fn key(word: Str) -> Text {
-  unicode.name_key(unicode.trim_where(word, is_silent_mark)).replace("’", "'")
-}
+pub fn key(word: Str) -> Text { unicode.name_key(without_marks(word)).replace("’", "'") }
 
 // Returns none if the spelling doesn't tell how the word is said, as with digits, signs and other
 // alphabets. Each part of a word such as "mother-in-law" is guessed by itself.
