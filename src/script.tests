@@ -245,3 +245,8 @@ test "a number keeps its correction within punctuation" {
   (before, after) = each(("(", ")."), ("“", "?”"), ("*", "*,"), ("—", "-"))
   expect heard("say {number} = M\n0 1 Mia: {before}{number}{after}") == ["M"]
 }
+
+test "a correction for a word with its ending reaches it when stars or quotes come between" {
+  word = each("*Siobhan*'s", "“Siobhan”’s", "Siobhan‘s")
+  expect heard("say Siobhan's = SH IH V AO N Z\n0 1 Mia: {word}") == ["SH IH V AO N Z"]
+}
