@@ -250,3 +250,9 @@ test "a correction for a word with its ending reaches it when stars or quotes co
   word = each("*Siobhan*'s", "“Siobhan”’s", "Siobhan‘s")
   expect heard("say Siobhan's = SH IH V AO N Z\n0 1 Mia: {word}") == ["SH IH V AO N Z"]
 }
+
+test "a correction reaches its word however either is punctuated" (on_say: Spoken, said: Spoken) {
+  written = Spoken { ..said, stem: on_say.stem, ending: on_say.ending }.text()
+  word = written.replace("'", each("'", "’", "‘"))
+  expect heard("say {on_say.text()} = ZH\n0 1 Mia: {word}") == ["ZH"]
+}
