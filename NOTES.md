@@ -37,8 +37,8 @@
 - A word with digits, signs or letters outside the English alphabet is refused until it has a
   correction, since a wrong guess could miss an M, B or P. Accents are fine.
 - A word with no vowels, such as BBC, is spelled out, unless it's a noise such as "hmm" or "brrr".
-- A `say` correction ignores case and the punctuation around a word, and carries over to endings
-  such as 's, even after punctuation, as in "Jr.'s". A word's own correction beats it. Two that
+- A `say` correction ignores case, and punctuation around a word or before its ending, as in
+  "Jr.'s". It carries over to endings such as 's. A word's own correction beats it. Two that
   disagree are a mistake.
 - A dash or a dot before a number is part of it, so 5, -5 and .5 each need their own correction. So
   does each word that's only punctuation, such as / or -.

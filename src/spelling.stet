@@ -159,8 +159,16 @@ fn without_marks(word: Str) -> Text {
   signs + bare
 }
 
-// The form in which two spellings of one word are the same: "Don’t!" and "don't" have one key.
-pub fn key(word: Str) -> Text { unicode.name_key(without_marks(word)).replace("’", "'") }
+// The form in which two spellings of one word are the same: "Don’t!" and "don't" have one key,
+// and so do "*Zoe*'s" and "Zoe's".
+pub fn key(word: Str) -> Text {
+  spelled = unicode.name_key(without_marks(word)).replace("’", "'").replace("‘", "'")
+  for ending, _ in contractions {
+    if spelled.strip_suffix(ending) is some(stem) { return without_marks(stem) + ending }
+  }
+
+  spelled
+}
 
 // Returns none if the spelling doesn't tell how the word is said, as with digits, signs and other
 // alphabets. Each part of a word such as "mother-in-law" is guessed by itself.
