@@ -15,3 +15,7 @@ test "a caption outlasts its words, until the next one" {
   expect drawn(spoken(words, 4, 12)) == "--00-122----"
   expect drawn(showing(group(words), 4, 12)) == "--00011111--"
 }
+
+test "a times sign stays in its balloon" {
+  expect group(words_of("0 1 Mia: 2*3 = S\n1 2 or\n2 3 * = T"))[0].text == "2*3 or *"
+}

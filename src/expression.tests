@@ -12,6 +12,10 @@ test "the brows go up for a question, an exclamation or a starred word" {
   expect raised("0 0.5 Mia: is\n1.5 2 it.") == "^^^-----------------"
 }
 
+test "a times sign doesn't raise the brows" {
+  expect raised("0 0.5 Mia: is\n1.5 2 {each("2*3", "*")} = T") == "^^^-----------------"
+}
+
 test "a face keeps blinking, and its eyes never stay shut" (place: u8, fps: Fps) {
   runs = blinks(place, fps, 60 * fps).chunks_by(eyes => eyes == :open)
   var count = 0
