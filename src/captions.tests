@@ -1,3 +1,5 @@
+import ./expression
+
 fn words_of(text: Str) -> List<Word> { script.read(text)[0].words }
 
 fn drawn(track: [Size?]) -> Text {
@@ -18,4 +20,29 @@ test "a caption outlasts its words, until the next one" {
 
 test "a times sign stays in its balloon" {
   expect group(words_of("0 1 Mia: 2*3 = S\n1 2 or\n2 3 * = T"))[0].text == "2*3 or *"
+}
+
+table Spelling | stem: Str | ending: Str {
+  plain        | "so"      | ""
+  owner        | "Zoe"     | "'s"
+  product      | "2*3"     | ""
+  power        | "x**2"    | "'s"
+  plus         | "+"       | ""
+  percent      | "%"       | ""
+}
+
+test "just the stars around a word are stress, which its balloon leaves out" {
+  spelled = each(Spelling.all)
+  (before, after) = each(("", ""), ("“", ",”"), ("(", ")."))
+  (opening, closing) = each(("", ""), ("*", "*"), ("**", "**"))
+  inner = "{before}{opening}{spelled.stem}{closing}{spelled.ending}{after}"
+  outer = "{opening}{before}{spelled.stem}{spelled.ending}{after}{closing}"
+
+  words = words_of("0 0.5 Mia: so\n1.5 2 {each(inner, outer)} = M")
+  expect group(words)[1].text == "{before}{spelled.stem}{spelled.ending}{after}"
+  expect (expression.brows(words, 4, 12)[7] == :raised) == not opening.is_empty()
+}
+
+test "stars may be around several words" {
+  expect group(words_of("0 1 Mia: *so\n1 2 very\n2 3 much*!"))[0].text == "so very much!"
 }
