@@ -43,6 +43,7 @@ test "just the stars around a word are stress, which its balloon leaves out" {
   expect (expression.brows(words, 4, 12)[7] == :raised) == not opening.is_empty()
 }
 
-test "stars may be around several words" {
+test "stars may be around several words, or the start of one" {
   expect group(words_of("0 1 Mia: *so\n1 2 very\n2 3 much*!"))[0].text == "so very much!"
+  expect group(words_of("0 1 Mia: *2*3 = S\n1 2 too*\n2 3 *un*happy"))[0].text == "2*3 too unhappy"
 }

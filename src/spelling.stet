@@ -159,6 +159,22 @@ fn without_marks(word: Str) -> Text {
   signs + bare
 }
 
+// Leaves out the stars that mark stress, but not a times sign, as in "2*3" or "*".
+pub fn without_stress(word: Str) -> Text {
+  (before, rest) = unicode.split_prefix_where(word, is_silent_mark)
+  (bare, after) = unicode.split_suffix_where(rest, is_silent_mark)
+  if bare.is_empty() { return word }
+
+  // The closing stars may be inside the word, as in "*Zoe*'s" or "*un*happy".
+  var inside: Text = bare
+  is_open = before.has('*') and not after.has('*')
+  if is_open and bare.cut_last('*') is (stem, some(ending)) and not ending[0].is_digit() {
+    inside = stem.trim_chars("*") + ending
+  }
+
+  before.replace("*", "") + inside + after.replace("*", "")
+}
+
 // The form in which two spellings of one word are the same: "Don’t!" and "don't" have one key,
 // and so do "*Zoe*'s" and "Zoe's".
 pub fn key(word: Str) -> Text {
