@@ -127,3 +127,11 @@ test "when faces talk over each other, the others look at the one who cut in" (t
     }
   }
 }
+
+test "a reply is addressed to the face that was talking, not one that cut in long before" {
+  expect drawn("cast A, B, C\n0 3 A: so\n0.5 1 C: mm\n3.25 4 B: yes")[1] == "<<>><<<<<<<<<<<<<<.."
+}
+
+test "eyes don't go back, in a silence, to a face that cut in and finished first" {
+  expect drawn("cast A, B, C\n0 2 A: so\n1 1.75 C: no")[1] == "<<<<>>><<<.........."
+}
