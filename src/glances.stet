@@ -86,8 +86,23 @@ fn phrases(faces: [Face]) -> List<Phrase> {
   found.sorted_by(phrase => phrase.start)
 }
 
+// If other faces have spoken before this phrase, it's addressed to the one that was heard last, or
+// to one that's still talking.
+spec fn answers_the_last_heard(addressee: Size?, phrase: Phrase, earlier: [Phrase]) -> Bool {
+  (every other in earlier { other.speaker == phrase.speaker }) or any answered in earlier {
+    answered.speaker != phrase.speaker
+      and addressee == answered.speaker
+      and every other in earlier {
+        other.speaker == phrase.speaker or answered.end >= min(other.end, phrase.start)
+      }
+  }
+}
+
 // A speaker addresses whoever spoke before. The first one addresses whoever will answer.
 fn addressees(all: [Phrase]) -> List<Size?> {
+  claim result.size == all.size
+  claim every at, phrase in all { answers_the_last_heard(result[at], phrase, all[..at]) }
+
   var found = List<Size?>()
   var addressee = all.first_where(phrase => phrase.speaker != all[0].speaker)?.speaker
   for at, phrase in all {

@@ -121,9 +121,11 @@ test "when faces talk over each other, the others look at the one who cut in" (t
         expect gaze(place, current) == if speaker < place { :left } else { :right }
       }
     } else {
-      // Attention stays for half a second with a face that has just spoken.
-      recent = faces.map(face => face.words.any(word => word.end < middle <= word.end + 500))
-      expect if current is some(held) { recent[held.speaker] } else { not recent.has(true) }
+      // Attention stays for half a second with the face that was heard last.
+      ends = faces.map(face => face.words.last_where(word => word.end < middle)?.end else -500)
+      latest = ends.max() else panic("there are faces")
+      expect (current is not none) == (middle <= latest + 500)
+      if current is some(held) { expect ends[held.speaker] == latest }
     }
   }
 }
