@@ -49,11 +49,12 @@
 - A comment is a line that starts with #, or follows a # that has a space on each side.
 - A face blinks every two to five seconds, and raises its brows as it starts to speak after 1.5
   seconds of silence. The same script always gives the same film.
-- A speaker looks at whoever spoke before, and at the audience in the middle of a long phrase. When
-  two speak at once, the others look at the one who cut in, or at the one on the right if both
+- A speaker looks at whichever of the earlier speakers finishes last, and at the audience in the
+  middle of a long phrase.
+- When two speak at once, the others look at the one who cut in, or at the one on the right if both
   began together. A speaker keeps their attention through a pause of under 0.3 seconds, unless
-  another face starts a word in it, and then going on counts as cutting in. Half a second into a
-  silence, all look ahead.
+  another face starts a word in it, and then going on counts as cutting in.
+- In a silence, the others look at the face that finished last. After half a second, all look ahead.
 - A speech balloon has the face's latest word, and goes half a second after that word ends. It leaves
   out the stars that mark stress. A star that's alone or within a word, as in 2*3, isn't one.
 - The film ends on the first whole second that's at least half a second after the last word.

@@ -98,16 +98,40 @@ spec fn answers_the_last_heard(addressee: Size?, phrase: Phrase, earlier: [Phras
   }
 }
 
+// Of the phrases that aren't by the face `except`, this is one that ends last, if there are any.
+spec fn ends_last(found: Phrase?, all: [Phrase], except: Size?) -> Bool {
+  last = found else return every other in all { other.speaker == except }
+  all.has(last)
+    and last.speaker != except
+    and every other in all { other.speaker == except or other.end <= last.end }
+}
+
+fn outlasts(phrase: Phrase, other: Phrase?) -> Bool { phrase.end >= (other?.end else 0) }
+
 // A speaker addresses whoever spoke before. The first one addresses whoever will answer.
 fn addressees(all: [Phrase]) -> List<Size?> {
   claim result.size == all.size
   claim every at, phrase in all { answers_the_last_heard(result[at], phrase, all[..at]) }
 
+  first_to_answer = all.first_where(phrase => phrase.speaker != all[0].speaker)?.speaker
   var found = List<Size?>()
-  var addressee = all.first_where(phrase => phrase.speaker != all[0].speaker)?.speaker
+
+  // These are the phrase that ends last so far, and the last to end of any other face's.
+  var latest: Phrase? = none, runner_up: Phrase? = none
   for at, phrase in all {
-    if at > 0 and all[at - 1].speaker != phrase.speaker { addressee = all[at - 1].speaker }
-    found.push(addressee)
+    invariant ends_last(latest, all[..at], none)
+      and ends_last(runner_up, all[..at], latest?.speaker)
+    invariant found.size == at
+    invariant every done in 0..at { answers_the_last_heard(found[done], all[done], all[..done]) }
+
+    answered = if latest?.speaker == phrase.speaker { runner_up } else { latest }
+    found.push(answered?.speaker else first_to_answer)
+    if outlasts(phrase, latest) {
+      runner_up = answered
+      latest = phrase
+    } else if latest?.speaker != phrase.speaker and outlasts(phrase, runner_up) {
+      runner_up = phrase
+    }
   }
 
   found
@@ -132,8 +156,10 @@ pub fn focus(faces: [Face], fps: Fps, frames: Size) -> List<Focus?> {
   var track = List<Focus?>()
   track.grow_to(frames, none)
 
-  // Attention lingers after a phrase. This comes first, so that any speech replaces it.
-  for at, phrase in all {
+  // Attention lingers on the phrase that ended last. This comes first, so that any speech replaces
+  // it.
+  for at in List.filled_by(all.size, index => index).sorted_by(index => all[index].end) {
+    phrase = all[at]
     for frame in nearest_frame(phrase.end, fps)..nearest_frame(phrase.end + closing_pause, fps) {
       track[frame] = Focus { speaker: phrase.speaker, addressee: addressed[at] }
     }
