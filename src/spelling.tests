@@ -74,3 +74,5 @@ test "an m, b or p between vowels is always heard" (before: List<Letter>, after:
   end = Text.from_latin1(after.map(letter => u8(letter)))
   expect closures("{start}a{each("m", "b", "p")}o{end}") >= 1
 }
+
+test "a noise keeps its P when it's drawn out" { expect closures("Pssst!") == 1 }
