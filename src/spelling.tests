@@ -76,3 +76,12 @@ test "an m, b or p between vowels is always heard" (before: List<Letter>, after:
 }
 
 test "a noise keeps its P when it's drawn out" { expect closures("Pssst!") == 1 }
+
+test "a word with no vowels that starts with m, b or p closes the lips" (rest: List<Letter>) {
+  // These pairs sound like F and N.
+  letters =
+    Text.from_latin1(rest.map(letter => u8(letter)).filter(letter => not vowels.has(letter)))
+  word = "{each("m", "b", "p")}{letters}{each("", "sss")}"
+  if ["ph", "pph", "mn"].any(pair => word.starts_with(pair)) { return }
+  expect sound_out(word).first_items(2).any(sound => sound is :m | :b | :p)
+}
