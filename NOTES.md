@@ -36,7 +36,8 @@
   seconds.
 - A word with digits, signs or letters outside the English alphabet is refused until it has a
   correction, since a wrong guess could miss an M, B or P. Accents are fine.
-- A word with no vowels, such as BBC, is spelled out, unless it's a noise such as "hmm" or "brrr".
+- A word with no vowels, such as BBC, is spelled out, unless it's a noise. The noises are hm,
+  hmm, mm, sh, shh, psst and any such word with a letter three times running, as in "brrr".
 - A `say` correction ignores case, and punctuation around a word or before its ending, as in
   "Jr.'s". It carries over to endings such as 's. A word's own correction beats it. Two that
   disagree are a mistake.

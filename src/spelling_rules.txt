@@ -61,7 +61,7 @@ w[or]C = ER, ~[or]# = ER, [orr] = AA R, [or] = AO R, [o]ld = OW, [o]st# = OW, [o
 
 // Where p and h belong to different parts of a word, the lips still close.
 #u[p]h = P, she[p]herd = P, ha[p]haz = P, [p]hole = P, [p]hill = P, [p]house = P, [p]head = P
-[pph] = F, [ph] = F, #[p]s = , #[p]n = , #[p]t = , recei[p]t = , [pp] = P, [p] = P
+[pph] = F, [ph] = F, #[p]sV = , #[p]nV = , #[p]tV = , recei[p]t = , [pp] = P, [p] = P
 
 [que]# = K, [qu] = K W, [q] = K
 
