@@ -88,11 +88,11 @@ for shape in ("rest", "closed"):
 assert on_chart["closed"][LIPS] > 0 and on_chart["open"][INSIDE] > on_chart["ajar"][INSIDE] > 0
 
 # Paint one frame for each mouth and each kind of eyes, side by side, at the sheet's times.
-svg = run("animate", "-", "--svg", "-", "--sheet", "out.csv")
+svg = run("animate", "-", "--svg", "-", "--sheet", "out.csv", "--fps", "25")
 rows = list(csv.DictReader(open("out.csv")))
 stills = [next(row for row in rows if row["mouth"] == shape) for shape in shapes]
 stills += [next(row for row in rows if row["eyes"] == eyes) for eyes in ("open", "half", "shut")]
-times = [float(row["seconds"]) + 0.01 for row in stills]
+times = [float(row["seconds"]) for row in stills]
 film = paint(f"""<style>svg {{ float: left; width: {WIDTH}px }}</style>{svg * len(stills)}<script>
   onload = () => document.querySelectorAll("svg").forEach((svg, at) => {{
     svg.pauseAnimations()
