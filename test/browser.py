@@ -1,7 +1,9 @@
 #!/usr/bin/env python3
 """Has Chromium paint the built program's SVG, and compares the pixels with the sheet."""
 import csv
+import json
 import os
+import re
 import shutil
 import struct
 import subprocess
@@ -55,14 +57,18 @@ def read_png(path):
     return [row[3:] for row in rows[1:]]
 
 
-def paint(body, width, height):
-    Path("page.html").write_text(f"<!doctype html><body style='margin:0;width:{width}px'>{body}")
-    subprocess.run(
+def browse(page, *options):
+    Path("page.html").write_text(f"<!doctype html>{page}")
+    return subprocess.run(
         [CHROMIUM, "--headless", "--no-sandbox", "--disable-gpu", "--hide-scrollbars",
          "--disable-background-networking", "--force-color-profile=srgb",
-         f"--user-data-dir={Path('profile').resolve()}",
-         f"--window-size={width},{height + 200}", "--screenshot=page.png", "page.html"],
-        check=True, capture_output=True, timeout=120)
+         f"--user-data-dir={Path('profile').resolve()}", *options, "page.html"],
+        check=True, capture_output=True, text=True, timeout=120).stdout
+
+
+def paint(body, width, height):
+    browse(f"<body style='margin:0;width:{width}px'>{body}",
+           f"--window-size={width},{height + 200}", "--screenshot=page.png")
     return read_png("page.png")
 
 
@@ -71,9 +77,9 @@ def colors(rows, x, y, width, height):
     return Counter(row[at:at + 3] for row in rows[y:y + height] for at in starts)
 
 
-def run(*arguments):
+def run(*arguments, script=SCRIPT):
     command = [os.environ["PROGRAM"], *arguments]
-    return subprocess.run(command, input=SCRIPT, check=True, capture_output=True, text=True).stdout
+    return subprocess.run(command, input=script, check=True, capture_output=True, text=True).stdout
 
 
 # The chart has five shapes in a row, and each one's drawing is in a box of 100 by 70.
@@ -116,3 +122,23 @@ for at, row in enumerate(stills):
 
 wide_open, half, shut = whites_of_eyes[-3:]
 assert wide_open > half > shut == 0, whites_of_eyes
+
+# Pause on every frame of some fast talk, both at the sheet's time and at the frame's exact start.
+talk = "".join(f"{at / 2} {(at + 1) / 2} Mia: so = M AA S IY F\n" for at in range(20))
+for fps in (10, 24, 25, 30, 120):
+    svg = run("animate", "-", "--svg", "-", "--sheet", "out.csv", "--fps", str(fps), script=talk)
+    rows = list(csv.DictReader(open("out.csv")))
+    times = [float(row["seconds"]) for row in rows] + [at / fps for at in range(len(rows))]
+    page = browse(f"""{svg}<script>onload = () => setTimeout(() => {{
+      const svg = document.querySelector("svg")
+      const strip = svg.querySelector(".mouth animateTransform").parentNode
+      svg.pauseAnimations()
+      document.body.textContent = JSON.stringify({times}.map(time => {{
+        svg.setCurrentTime(time)
+        return strip.querySelectorAll(":scope > g")[-strip.transform.animVal[0].matrix.f / 100]
+          .getAttribute("class")
+      }}))
+    }}, 500)</script>""", "--virtual-time-budget=5000", "--dump-dom")
+    seen = json.loads(re.search("<body>(.*)</body>", page)[1])
+    wrong = [time for time, shape, row in zip(times, seen, rows * 2) if shape != row["mouth"]]
+    assert len(seen) == len(times) and not wrong, (fps, len(wrong), wrong[:5])
