@@ -3,10 +3,12 @@
 import markup
 
 // Moves its parent to each of the places in turn, for an equal time each, and then starts again.
+// It runs a millisecond early, since a browser that's paused at a frame's start may round that time
+// down into the frame before.
 pub fn through(places: [(Int, Int)], seconds: Size) -> Html {
   values = places.map(((x, y)) => "{x} {y}").join(";")
   markup.any_html("""
     <animateTransform attributeName="transform" type="translate" calcMode="discrete"
-      dur="{seconds}s" repeatCount="indefinite" values="{values}"/>
+      begin="-0.001s" dur="{seconds}s" repeatCount="indefinite" values="{values}"/>
     """)
 }

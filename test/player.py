@@ -64,6 +64,7 @@ class Player:
                 "attributeName": "transform",
                 "type": "translate",
                 "calcMode": "discrete",
+                "begin": "-0.001s",
                 "dur": f"{seconds}s",
                 "repeatCount": "indefinite",
             }
