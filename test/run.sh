@@ -12,3 +12,12 @@ grep -q '^0,0.000,Mia,closed' talk.csv
 cp talk.txt before.txt
 "$PROGRAM" animate - --svg talk.txt < talk.txt || test $? -eq 2
 cmp talk.txt before.txt
+
+# Every command exits with 3 if what it prints is lost.
+if [ -c /dev/full ]; then
+  for command in "animate talk.txt --svg -" "animate talk.txt --sheet -" "sounds talk.txt" chart; do
+    code=0
+    "$PROGRAM" $command > /dev/full || code=$?
+    test "$command: $code" = "$command: 3"
+  done
+fi
