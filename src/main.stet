@@ -60,8 +60,9 @@ fn would_overwrite(output: cli.FileOrDash, input: cli.FileOrDash) -> Bool {
   }
 }
 
-fn write(file: cli.FileOrDash, fill: fn(fn([u8]) fails io.Error) fails io.Error) {
-  io.save_or_print(file.path(), fill) catch e { fail Failure.not_written("{e}") }
+// Prints if there's no path.
+fn write(path: Path?, fill: fn(fn([u8]) fails io.Error) fails io.Error) {
+  io.save_or_print(path, fill) catch e { fail Failure.not_written("{e}") }
 }
 
 fn refuse_shared_output(options: Animate) {
@@ -85,25 +86,24 @@ fn animate(file: cli.FileOrDash, options: Animate) {
   refuse_shared_output(options)
   made = read_film(file, options.fps)
   if options.svg is some(svg) {
-    write(svg, add => add(picture.draw(made, has_captions: not options.no_captions)))
+    write(svg.path(), add => add(picture.draw(made, has_captions: not options.no_captions)))
   }
 
   // Two names for one new file can only be recognized once it exists.
   refuse_shared_output(options)
-  if options.sheet is some(csv) { write(csv, add => sheet.write(made, add)) }
+  if options.sheet is some(csv) { write(csv.path(), add => sheet.write(made, add)) }
 }
 
 fn list_sounds(file: cli.FileOrDash, options: Sounds) {
-  for line in listing.lines(read_film(file, options.fps)) {
-    Console.print(printf.replace_control_chars(line))
-  }
+  lines = listing.lines(read_film(file, options.fps))
+  write(none, add => for line in lines { add("{printf.replace_control_chars(line)}\n") })
 }
 
 fn run(command: Command) {
   match command {
     :animate(file, options) => animate(file, options)
     :sounds(file, options) => list_sounds(file, options)
-    :chart => Console.print(chart.draw())
+    :chart => write(none, add => add("{chart.draw()}\n"))
   }
 }
 
