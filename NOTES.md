@@ -6,10 +6,23 @@
   word beside it, whose sounds then share the frames that are left. When a word has more closures
   than frames, its lips stay closed throughout.
 - **Is a weak sound between two closures worth more than a strong vowel elsewhere?** Taken as no, by
-  the order below. So when "bumpy" has room for only one open shape, it keeps its IY, and its B and
-  MP are seen as one longer closure.
+  the order below. So when "bumpy", "puppy" or "mummy" has room for only one open shape, it keeps
+  its IY, and its two closures are seen as one. That happens in 0.2 seconds at 24 frames a second,
+  or 0.25 at 30. The alternative is to keep the AH and drop the IY.
+- **Should a very brief word open the mouth?** Taken as no, since it would flicker. At 30 frames a
+  second, an "a" or "I" of 0.08 seconds is said with the shape that came before, even closed or
+  resting lips. The alternative is to borrow frames from the word or the silence beside it.
 - **Does a `say` correction reach inside a longer word?** Taken as only before one ending: 's, 'm,
-  'd, 'll, 're, 've or n't. "Zoe-Ann", "Zoes" and "Zoe'd've" are other words, which need their own.
+  'd, 'll, 're, 've or n't. "Zoe-Ann", "Zoe—wait", "Zoes" and "Zoe'd've" are other words, and are
+  guessed without a warning until they have their own. The alternative is to correct each part.
+- **Should algebra be refused until it has a correction?** For now, punctuation beside letters is
+  silent, so "-x", "x*y" and "a/b" are guessed with no "minus", "times" or "over". And a word can't
+  have an equals sign, so "a=b" is the word "a", corrected to the sound B.
+- **Should a guess lean toward closing the lips?** It doesn't. "PTA", "cupholder" and "tophat" lose
+  their P, and "brr" and "pfft" are spelled out, until they're corrected.
+- **Should every word that ends in a colon need its speaker?** Taken as no, for the sake of words
+  such as "these:". So with no `cast` line, a new speaker's "Ben:" whose word is missing is said by
+  the face before, and so is what follows.
 - **How long is a long silence?** Taken as 0.3 seconds or more between one face's words.
 - **How brief is a flicker?** Taken as less than a twelfth of a second, to the nearest frame.
 - **How long and how smooth can a film be?** SPEC.md gives no limits. Times are read to the

@@ -64,9 +64,9 @@ closure of a neighbor that's shorter than a frame.
   alike share a shape, which counts as the most noticeable of them.
 - No other shape is shown while a closure goes without a frame. Of the others, none is dropped in
   favor of a less noticeable one, or of a later one that's as noticeable.
-- Once each closure has half a hold, rounded up, the word shows as many other shapes as it has holds
-  left for. So with room for one, the lips open, and with room for all, none is dropped and each
-  separate closure is seen by itself. With less, two closures may run together (see NOTES.md).
+- Allowing half a hold, rounded up, for each closure, the word shows as many other shapes as it has
+  holds left for. So with room for one, the lips open, and with room for all, none is dropped and
+  each separate closure is seen by itself. With less, two closures may run together (see NOTES.md).
 
 The exception is a word with no closure and less than a hold, which may instead just keep the shape
 that came before it, even if that's closed lips.
@@ -76,28 +76,32 @@ src/sound_rules.stet lists. That list is written apart from the table that the p
 
 **Glances.** On every frame on which a word is being said, all the other faces look toward one face
 that's saying a word, or is in a pause of under 0.3 seconds between two. Which face that is, when
-there are several, is only tested.
+there are several, is only tested. The face that's chosen for a speaker to address is the other one
+that was heard last, or one that's still talking. That the speaker then looks at it is only tested.
 
 **Corrections.** In a script that's accepted, a word with its own correction has those sounds.
 Otherwise, if a `say` line anywhere in the script is for that word, it has that line's sounds.
 Failing that, if one is for the word without its ending, it has those and then the ending's. These
-claims use the program's own code to split a line, read the sounds' names, ignore case and
-punctuation, and list the endings, so those jobs are only tested.
+claims use the program's own code to split a line, read the sounds' names, decide which spellings
+are the same word, and list the endings, so those jobs are only tested.
 
 ## What's only tested
 
 - Guessing sounds from spelling. English being what it is, some guesses are wrong.
 - That each line of a script becomes a word with the right text, times and speaker, and that
   mistakes are refused.
-- How a word's spare frames are divided among its shapes, and the list of dropped sounds.
-- That listeners look at the face that cut in, which is compared with a plain model on generated
-  talk. Also where a speaker looks, and where everyone looks in a silence.
+- How long each of a word's shapes lasts, and the list of dropped sounds. The proofs allow a closure
+  to last just one frame, however much room there is.
+- That listeners look at the face that cut in, and in a silence at the one that finished last. Both
+  are compared with a plain model on generated talk.
 - Blinks, brows and speech balloons.
-- The command line, and that the sheet lists the poses, which is tried on generated talk.
+- The command line, and that no output overwrites the script or the other output.
+- That the sheet lists the poses, which is tried on generated talk.
 - That the SVG shows what the sheet says. test/picture.py plays every frame of two scripts at five
   frame rates, and checks that each face shows just the chart's drawing for its mouth, along with
   its eyes, brows, gaze and balloon. test/browser.py has Chromium paint each mouth and each kind of
-  eyes, and is skipped if there's no Chromium. Both need python3. No other browser is tried.
+  eyes, and pause on every frame of a short film. It's skipped if there's no Chromium. Both need
+  python3. No other browser is tried.
 - That each drawing looks like its name was judged by eye. A test holds the chart to
   examples/chart.svg, so save that again, and look at it, if you change a drawing.
 
