@@ -69,8 +69,8 @@
   began together. A speaker keeps their attention through a pause of under 0.3 seconds, unless
   another face starts a word in it, and then going on counts as cutting in.
 - In a silence, the others look at the face that finished last. After half a second, all look ahead.
-- A speech balloon has the face's latest word, and goes half a second after that word ends. It leaves
-  out the stars that mark stress. A star that's alone or within a word, as in 2*3, isn't one.
+- A speech balloon has the face's latest word, and goes half a second after that word ends. It
+  leaves out the stars that mark stress. A star that's alone or within a word, as in 2*3, isn't one.
 - The film ends on the first whole second that's at least half a second after the last word.
 - An output that would overwrite the script or the other output is refused, even if it's the same
   file by way of `-` and the shell's `<` or `>`.
