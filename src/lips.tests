@@ -130,3 +130,7 @@ test "what's reported as dropped is what isn't seen, and is the least noticeable
     if seen.size >= hold_frames(fps) + 2 { expect not dropped.any(lost => seen.has(lost.shape)) }
   }
 }
+
+test "the lips open between the two closures of a quick word" {
+  expect drawn("0 0.25 Mia: mummy", 12) == "MuM........."
+}
