@@ -126,11 +126,12 @@ pub spec fn openings_in(said: [Sound]) -> Int {
   said.count(sound => sound is not :m | :b | :p) + said.count(sound => sound.glide is not none)
 }
 
-// With room for all of its shapes, each of the word's closures is seen by itself.
+// With room for its closures and a hold between each two, each closure is seen by itself.
 pub spec fn closes_apart(shapes: [Shape], said: [Sound], hold: Int) -> Bool {
   opaque
-  if shapes.size >= closing_time(closures_in(said), hold) + openings_in(said) * hold {
-    closings_in(shapes) == closures_in(said)
+  closures = closures_in(said)
+  if shapes.size >= closing_time(closures, hold) + (closures - 1) * hold {
+    closings_in(shapes) == closures
   }
 }
 
