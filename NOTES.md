@@ -5,10 +5,6 @@
   "always", so they do, on the frame in which the word starts, even if that takes the frame from the
   word beside it, whose sounds then share the frames that are left. When a word has more closures
   than frames, its lips stay closed throughout.
-- **Is a weak sound between two closures worth more than a strong vowel elsewhere?** Taken as no, by
-  the order below. So when "bumpy", "puppy" or "mummy" has room for only one open shape, it keeps
-  its IY, and its two closures are seen as one. That happens in 0.2 seconds at 24 frames a second,
-  or 0.25 at 30. The alternative is to keep the AH and drop the IY.
 - **Should a very brief word open the mouth?** Taken as no, since it would flicker. At 30 frames a
   second, an "a" or "I" of 0.08 seconds is said with the shape that came before, even closed or
   resting lips. The alternative is to borrow frames from the word or the silence beside it.
@@ -31,7 +27,8 @@
 
 ## Rules that must always hold
 1. The lips close for every M, B and P, during the word that has it.
-2. When time is short, other shapes give way first, and the least noticeable go before the rest.
+2. When time is short, other shapes give way first, and the least noticeable go before the rest,
+   except that the most noticeable shape between each two closures outlasts the word's other shapes.
 3. A mouth rests during a long silence.
 4. Every frame has exactly one mouth shape for each face, and the picture shows what the sheet says.
 5. No open mouth flickers past too briefly to be seen.
@@ -44,6 +41,8 @@
   hissing sounds; T, D, N, R and Y; and last K, G, NG, HH and the ends of sliding vowels. In a tie,
   the earlier sound stays. The weak vowels are AH, ER and IH, TH includes DH, and the hissing sounds
   are S, Z, SH, ZH, CH and JH. The vowels that slide are AW, AY, EY, OW and OY.
+- That order picks one shape between each two closures of a word, and those are kept ahead of all
+  its other open shapes. The same order decides among them, and among the rest.
 - Closed lips are allowed half the time of other shapes, and may have less. A shape that would
   flicker is replaced by the one before it, and a mouth keeps its shape through a pause of under 0.3
   seconds.

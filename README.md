@@ -62,11 +62,13 @@ frame rate. A *hold* is a twelfth of a second, to the nearest frame, and at leas
 closure of a neighbor that's shorter than a frame.
 - They show the shapes of the word's sounds, in order, and no others. Sounds in a row that look
   alike share a shape, which counts as the most noticeable of them.
-- No other shape is shown while a closure goes without a frame. Of the others, none is dropped in
-  favor of a less noticeable one, or of a later one that's as noticeable.
+- No other shape is shown while a closure goes without a frame. Next come the *separators*: between
+  each two closures, the most noticeable shape, or the earliest in a tie. Among those, and among the
+  rest, none is dropped in favor of a less noticeable one, or of a later one that's as noticeable.
 - Allowing half a hold, rounded up, for each closure, the word shows as many other shapes as it has
-  holds left for. So with room for one, the lips open, and with room for all, none is dropped and
-  each separate closure is seen by itself. With less, two closures may run together (see NOTES.md).
+  holds left for. So with room for one, the lips open, and with room for all, none is dropped.
+- With that half hold for each closure and a hold between each two, each closure is seen by itself.
+  With less, two may run together.
 
 The exception is a word with no closure and less than a hold, which may instead just keep the shape
 that came before it, even if that's closed lips.

@@ -1,8 +1,9 @@
 // Fits one word's sounds into its frames, and decides which to drop when they're too many.
 import ./fitting_rules {
-  are_cues_for, closes_apart, closing_time, closings_in, closures_come_first, closures_in,
-  faintest_go_first, fills_the_room, follow_on, follows_sounds, glide_after, has_shape, is_fair_fit,
-  openings_in, opens, plays, shows, suits_its_sounds,
+  are_cues_for, close_in_turn, closes_apart, closing_time, closings_in, closures_come_first,
+  closures_in, give_way_in_order, fills_the_room, follow_on, follows_sounds, glide_after, has_shape,
+  is_fair_fit, is_kept_before, is_separator, openings_in, opens, outranks, parting_time, plays,
+  shows, suits_its_sounds,
 }
 import ./lip_rules { is_steady }
 import ./sounds { Prominence, Shape, Sound }
@@ -76,26 +77,55 @@ pub fn cues_for(said: [Sound]) -> List<Cue> {
   cues
 }
 
-// Whether every closure is kept, and no other cue is kept in place of a more prominent one, or of
-// an earlier one that's as prominent.
+// Marks the most prominent cue between each two closures. In a tie the earlier cue wins.
+fn find_separators(cues: [Cue]) -> List<Bool> {
+  claim result.size == cues.size
+  claim every at, is_marked in result { is_marked == is_separator(cues, at) }
+  claim result.count(is_marked => is_marked) <= max(cues.count(cue => cue.shape == :closed) - 1, 0)
+
+  var marked = List.filled(cues.size, false), last_closure: Size? = none
+  for at, cue in cues {
+    invariant if last_closure is some(before) { before < at and cues[before].shape == :closed }
+    invariant every done in 0..at {
+      cues[done].shape != :closed or done <= (last_closure else -1)
+    }
+
+    invariant every done, is_marked in marked {
+      is_marked == (done < (last_closure else 0) and is_separator(cues, done))
+    }
+
+    invariant marked.count(is_marked => is_marked) + Int(last_closure is not none)
+      <= cues[..at].count(each => each.shape == :closed)
+
+    if cue.shape != :closed { continue }
+    if last_closure is some(before)
+        and cues[before + 1..at].find_max_by(each => each.prominence.rank) is some(best) {
+      proof only_separator(cues, before, at, before + 1 + best)
+      marked[before + 1 + best] = true
+    }
+
+    last_closure = at
+  }
+
+  marked
+}
+
+// Whether every closure is kept, and no other cue is kept out of turn.
 spec fn is_fair(cues: [Cue], kept: [Bool]) -> Bool {
   kept.size == cues.size and every at, cue in cues {
     if cue.shape == :closed {
       kept[at]
     } else if kept[at] {
-      every other in 0..cues.size {
-        kept[other]
-          or cues[other].prominence.rank < cue.prominence.rank
-          or cues[other].prominence.rank == cue.prominence.rank and other > at
-      }
+      every other in 0..cues.size { kept[other] or is_kept_before(cues, at, other) }
     } else {
       true
     }
   }
 }
 
-// Keeps every closure, and the `room` most prominent of the other cues. In a tie the earlier cue
-// wins, since English words tend to be stressed near the start.
+// Keeps every closure, and `room` of the other cues: first those that separate two closures, which
+// would otherwise be seen as one, and then the rest. Within each group the most prominent wins, and
+// in a tie the earlier, since English words tend to be stressed near the start.
 fn choose(cues: [Cue], room: Size) -> List<Bool> {
   claim is_fair(cues, result)
   claim result.count(is_kept => is_kept)
@@ -104,25 +134,40 @@ fn choose(cues: [Cue], room: Size) -> List<Bool> {
     every at, cue in cues { result[at] == (cue.shape == :closed) }
   }
 
+  claim if room >= cues.count(cue => cue.shape == :closed) - 1 {
+    every at, is_kept in result { is_kept or not is_separator(cues, at) }
+  }
+
   var kept = cues.map(cue => cue.shape == :closed), left = room
   if room == 0 { return kept }
-  for rank in reverse 0..Prominence.closure.rank + 1 {
+
+  // A separator ranks above every cue that isn't one.
+  separators = find_separators(cues)
+  levels = Prominence.closure.rank + 1
+  ranks = List.filled_by(
+    cues.size,
+    at => cues[at].prominence.rank + if separators[at] { levels } else { 0 },
+  )
+  for rank in reverse 0..2 * levels {
     invariant is_fair(cues, kept)
     invariant left > 0
       and kept.count(is_kept => is_kept) + left == cues.count(cue => cue.shape == :closed) + room
 
-    for at, cue in cues {
+    for at in 0..cues.size {
       invariant left > 0
         and kept.count(is_kept => is_kept) + left
           == cues.count(each => each.shape == :closed) + room
-      invariant every done, other in cues {
-        kept[done] or other.prominence.rank < rank or other.prominence.rank == rank and done >= at
+      invariant every done, other in ranks {
+        kept[done] or other < rank or other == rank and done >= at
       }
 
-      if kept[at] or cue.prominence.rank != rank { continue }
+      if kept[at] or ranks[at] != rank { continue }
       kept[at] = true
       left -= 1
-      if left == 0 { return kept }
+      if left == 0 {
+        proof separators_fit(cues, separators, kept)
+        return kept
+      }
     }
   }
 
@@ -157,7 +202,7 @@ pub fn share_frames(cues: [Cue], frames: Size, hold: Size) -> List<Size> {
   require not cues.is_empty(), hold >= 1
   claim result.size == cues.size and result.sum() == frames
   claim closures_come_first(cues, result, frames)
-  claim faintest_go_first(cues, result)
+  claim give_way_in_order(cues, result)
   claim fills_the_room(cues, result, frames, hold)
   claim every at, cue in cues {
     cue.shape == :closed or result[at] == 0 or result[at] >= min(hold, frames)
@@ -166,6 +211,10 @@ pub fn share_frames(cues: [Cue], frames: Size, hold: Size) -> List<Size> {
   claim if frames < closing_time(cues.count(cue => cue.shape == :closed), hold) + hold
       and cues.any(cue => cue.shape == :closed) {
     every at, cue in cues { cue.shape == :closed or result[at] == 0 }
+  }
+
+  claim if frames >= parting_time(cues.count(cue => cue.shape == :closed), hold) {
+    shows_separators(cues, result)
   }
 
   closures = cues.count(cue => cue.shape == :closed)
@@ -208,7 +257,7 @@ fn play(cues: [Cue], lengths: [Size]) -> List<Shape> {
     result.count(shape => shape == :closed) >= cues.count(cue => cue.shape == :closed)
   }
 
-  claim if follow_on(cues) and not lengths.has(0) {
+  claim if keep_closures_apart(cues, lengths) {
     closings_in(result) == cues.count(cue => cue.shape == :closed)
   }
 
@@ -223,9 +272,11 @@ fn play(cues: [Cue], lengths: [Size]) -> List<Shape> {
       shapes.count(shape => shape == :closed) >= cues[..at].count(each => each.shape == :closed)
     }
 
-    invariant if follow_on(cues) and not lengths.has(0) {
+    invariant if keep_closures_apart(cues, lengths) {
       closings_in(shapes) == cues[..at].count(each => each.shape == :closed)
-        and (at == 0 or shapes.last() == cues[at - 1].shape)
+        and (shapes.last() != :closed or any closure in 0..at {
+          cues[closure].shape == :closed and every later in closure + 1..at { lengths[later] == 0 }
+        })
     }
 
     spec before = shapes
@@ -263,9 +314,8 @@ pub fn fit(said: [Sound], frames: Size, hold: Size) -> List<Shape> {
   prove is_fair_fit(shapes, said, hold, cues, lengths)
   spec closures = closures_in(said)
   spec spare = frames - closing_time(closures, hold)
-  prove if spare >= openings_in(said) * hold { not lengths.has(0) } by {
-    prove spare / hold >= openings_in(said)
-    prove lengths.count(length => length > 0) >= cues.size
+  prove if frames >= parting_time(closures, hold) { keep_closures_apart(cues, lengths) } by {
+    separators_part_closures(cues, lengths)
   }
 
   prove if openings_in(said) > 0 and spare >= hold {

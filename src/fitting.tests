@@ -88,3 +88,14 @@ test "the end of a sliding vowel is in the last group" {
   expect fitted("K AY", 2) == "ajar open"
   expect fitted("AY K", 2) == "open wide"
 }
+
+test "the most noticeable shape between two closures is kept first, or in a tie the earliest" {
+  expect fitted("AA M K L T B AA", 3) == "closed tongue closed"
+  expect fitted("AA M K S L B AA", 3) == "closed teeth closed"
+  expect fitted("AA M K S L B IY", 4) == "open closed teeth closed"
+}
+
+test "with too little room to part every closure, the more noticeable separator stays" {
+  expect fitted("M AH M IY M AA", 4) == "closed closed wide closed"
+  expect fitted("M AH M IH M AA", 4) == "closed ajar closed closed"
+}

@@ -48,6 +48,11 @@ pub spec fn are_cues_for(cues: [Cue], said: [Sound]) -> Bool {
 // The frames that this many closures need. Each needs half the hold, rounded up.
 pub spec fn closing_time(closures: Int, hold: Int) -> Int { closures * ((hold + 1) / 2) }
 
+// The frames that this many closures need, with a hold between each two.
+pub spec fn parting_time(closures: Int, hold: Int) -> Int {
+  closing_time(closures, hold) + (closures - 1) * hold
+}
+
 // Each closure gets a frame if there are enough. If not, no other shape gets any.
 pub spec fn closures_come_first(cues: [Cue], lengths: [Size], frames: Int) -> Bool {
   lengths.size == cues.size and every at, cue in cues {
@@ -59,14 +64,47 @@ pub spec fn closures_come_first(cues: [Cue], lengths: [Size], frames: Int) -> Bo
   }
 }
 
-// Of the other shapes, none is dropped while a less prominent one is shown, or an equally prominent
-// one that comes later.
-pub spec fn faintest_go_first(cues: [Cue], lengths: [Size]) -> Bool {
+// Whether one cue is more prominent than another, or as prominent and earlier.
+pub spec fn outranks(cues: [Cue], at: Int, other: Int) -> Bool {
+  0 <= at < cues.size
+    and 0 <= other < cues.size
+    and (cues[at].prominence.rank > cues[other].prominence.rank
+      or cues[at].prominence.rank == cues[other].prominence.rank and at < other)
+}
+
+// Whether these two cues are closures, with no other closure between them.
+pub spec fn close_in_turn(cues: [Cue], before: Int, after: Int) -> Bool {
+  0 <= before < after < cues.size
+    and cues[before].shape == :closed
+    and cues[after].shape == :closed
+    and every at in before + 1..after { cues[at].shape != :closed }
+}
+
+// Whether the cue is between two closures, and outranks all the others between those two.
+pub spec fn is_separator(cues: [Cue], at: Int) -> Bool {
+  any before in 0..at {
+    any after in at + 1..cues.size {
+      close_in_turn(cues, before, after)
+        and every other in before + 1..after { other == at or outranks(cues, at, other) }
+    }
+  }
+}
+
+// Of two open shapes, a separator is kept first. If both or neither are separators, rank decides.
+pub spec fn is_kept_before(cues: [Cue], at: Int, other: Int) -> Bool {
+  if is_separator(cues, at) == is_separator(cues, other) {
+    outranks(cues, at, other)
+  } else {
+    is_separator(cues, at)
+  }
+}
+
+// No open shape is shown in place of one that should be kept before it.
+pub spec fn give_way_in_order(cues: [Cue], lengths: [Size]) -> Bool {
   lengths.size == cues.size and every at, cue in cues {
     every other_at, other in cues {
       if lengths[at] > 0 and cue.shape != :closed and lengths[other_at] == 0 {
-        other.prominence.rank < cue.prominence.rank
-          or other.prominence.rank == cue.prominence.rank and other_at > at
+        other.shape != :closed and is_kept_before(cues, at, other_at)
       }
     }
   }
@@ -100,7 +138,7 @@ pub spec fn is_fair_fit(
   are_cues_for(cues, said)
     and plays(shapes, cues, lengths)
     and closures_come_first(cues, lengths, shapes.size)
-    and faintest_go_first(cues, lengths)
+    and give_way_in_order(cues, lengths)
     and fills_the_room(cues, lengths, shapes.size, hold)
 }
 
@@ -129,9 +167,8 @@ pub spec fn openings_in(said: [Sound]) -> Int {
 // With room for its closures and a hold between each two, each closure is seen by itself.
 pub spec fn closes_apart(shapes: [Shape], said: [Sound], hold: Int) -> Bool {
   opaque
-  closures = closures_in(said)
-  if shapes.size >= closing_time(closures, hold) + (closures - 1) * hold {
-    closings_in(shapes) == closures
+  if shapes.size >= parting_time(closures_in(said), hold) {
+    closings_in(shapes) == closures_in(said)
   }
 }
 

@@ -102,3 +102,15 @@ test "the speech balloons can be left out" with scenarios {
     expect not run_command("animate talk --svg - --no-captions").stdout.contains(">oh</text>")
   })
 }
+
+test "a shape between two closures is the last to be dropped" with scenarios {
+  with_tool(() => {
+    input = "0 0.2 Mia: puppy\n1 1.3 minimum = M IH N IY M AH M\n2 2.2 minimum = M IH N IY M AH M"
+    expect run_command("sounds -", input: input).stdout == """
+      0.000 0.200 Mia: puppy = P AH P IY  # drops IY
+      1.000 1.300 Mia: minimum = M IH N IY M AH M  # drops IH N
+      2.000 2.200 Mia: minimum = M IH N IY M AH M  # drops IH N AH
+
+      """
+  })
+}

@@ -40,3 +40,64 @@ proof fn one_more_sound(said: [Sound], at: Int) {
   claim openings_in(said[..at + 1])
     == openings_in(said[..at]) + Int(said[at].shape != :closed) + Int(said[at].glide is not none)
 }
+
+// Between two closures, the cue that outranks the rest is the only separator.
+proof fn only_separator(cues: [Cue], before: Int, after: Int, best: Int) {
+  require close_in_turn(cues, before, after), before < best < after
+  require every other in before + 1..after { other == best or outranks(cues, best, other) }
+  claim every at in before..after { is_separator(cues, at) == (at == best) }
+}
+
+// A separator is only dropped if there's no room for them all.
+proof fn separators_fit(cues: [Cue], separators: [Bool], kept: [Bool]) {
+  require separators.size == cues.size, is_fair(cues, kept)
+  require every at, is_marked in separators { is_marked == is_separator(cues, at) }
+  claim (every at, is_kept in kept { is_kept or not separators[at] })
+    or kept.count(is_kept => is_kept)
+      < cues.count(cue => cue.shape == :closed) + separators.count(is_marked => is_marked)
+}
+
+spec fn shows_separators(cues: [Cue], lengths: [Size]) -> Bool {
+  lengths.size == cues.size and every at, cue in cues {
+    if cue.shape == :closed or is_separator(cues, at) { lengths[at] > 0 }
+  }
+}
+
+// Every closure is shown, and so is an open shape between each two.
+spec fn keep_closures_apart(cues: [Cue], lengths: [Size]) -> Bool {
+  lengths.size == cues.size and every after, cue in cues {
+    if cue.shape == :closed {
+      lengths[after] > 0 and every before in 0..after {
+        if close_in_turn(cues, before, after) {
+          any at in before + 1..after { lengths[at] > 0 }
+        }
+      }
+    }
+  }
+}
+
+proof fn one_outranks_the_rest(cues: [Cue], from: Int, end: Int) {
+  require 0 <= from < end <= cues.size
+  claim any best in from..end {
+    every other in from..end { other == best or outranks(cues, best, other) }
+  }
+
+  decreases end
+
+  if from < end - 1 { one_outranks_the_rest(cues, from, end - 1) }
+}
+
+proof fn separators_part_closures(cues: [Cue], lengths: [Size]) {
+  require follow_on(cues), shows_separators(cues, lengths)
+  claim keep_closures_apart(cues, lengths)
+
+  prove every after in 0..cues.size {
+    every before in 0..after {
+      if close_in_turn(cues, before, after) {
+        any at in before + 1..after { is_separator(cues, at) }
+      }
+    }
+  } by {
+    one_outranks_the_rest(cues, before + 1, after)
+  }
+}
