@@ -34,6 +34,8 @@
 5. No open mouth flickers past too briefly to be seen.
 6. My correction always beats the guess.
 7. A face that's listening looks toward the one that's speaking.
+8. If a word has half a hold, rounded up, for each closure, and a hold between each two, I see each
+   closure by itself, for at least that half hold.
 
 ## Other rules that a user would notice
 - A frame belongs to the word that's being said at its middle.
@@ -43,9 +45,9 @@
   are S, Z, SH, ZH, CH and JH. The vowels that slide are AW, AY, EY, OW and OY.
 - That order picks one shape between each two closures of a word, and those are kept ahead of all
   its other open shapes. The same order decides among them, and among the rest.
-- Closed lips are allowed half the time of other shapes, and may have less. A shape that would
-  flicker is replaced by the one before it, and a mouth keeps its shape through a pause of under 0.3
-  seconds.
+- Each closure lasts at least half a hold, rounded up, whenever its word has that many frames for
+  each. A shape that would flicker is replaced by the one before it, and a mouth keeps its shape
+  through a pause of under 0.3 seconds.
 - A word with digits, signs or letters outside the English alphabet is refused until it has a
   correction, since a wrong guess could miss an M, B or P. Accents are fine.
 - A word with no vowels, such as BBC, is spelled out, unless it's a noise. The noises are hm,

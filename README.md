@@ -67,8 +67,8 @@ closure of a neighbor that's shorter than a frame.
   rest, none is dropped in favor of a less noticeable one, or of a later one that's as noticeable.
 - Allowing half a hold, rounded up, for each closure, the word shows as many other shapes as it has
   holds left for. So with room for one, the lips open, and with room for all, none is dropped.
-- With that half hold for each closure and a hold between each two, each closure is seen by itself.
-  With less, two may run together.
+- If the word has that half hold for each closure, each lasts at least that long. If it also has a
+  hold between each two, each is seen by itself. With less, two may run together.
 
 The exception is a word with no closure and less than a hold, which may instead just keep the shape
 that came before it, even if that's closed lips.
@@ -92,8 +92,7 @@ are the same word, and list the endings, so those jobs are only tested.
 - Guessing sounds from spelling. English being what it is, some guesses are wrong.
 - That each line of a script becomes a word with the right text, times and speaker, and that
   mistakes are refused.
-- How long each of a word's shapes lasts, and the list of dropped sounds. The proofs allow a closure
-  to last just one frame, however much room there is.
+- How a word's spare frames are shared among its shapes, and the list of dropped sounds.
 - That listeners look at the face that cut in, and in a silence at the one that finished last. Both
   are compared with a plain model on generated talk.
 - Blinks, brows and speech balloons.

@@ -1,9 +1,10 @@
 // Fits one word's sounds into its frames, and decides which to drop when they're too many.
 import ./fitting_rules {
-  are_cues_for, close_in_turn, closes_apart, closing_time, closings_in, closures_come_first,
-  closures_in, give_way_in_order, fills_the_room, follow_on, follows_sounds, glide_after, has_shape,
-  is_fair_fit, is_kept_before, is_separator, openings_in, opens, outranks, parting_time, plays,
-  shows, suits_its_sounds,
+  are_cues_for, close_in_turn, closes_apart, closing_time, closings_in, closings_last,
+  closures_come_first, closures_get_their_time, closures_in, fills_the_room, follow_on,
+  follows_sounds, give_way_in_order, glide_after, has_shape, is_fair_fit, is_kept_before,
+  is_separator, openings_in, opens, outranks, parting_time, plays, shows, stays_closed,
+  suits_its_sounds,
 }
 import ./lip_rules { is_steady }
 import ./sounds { Prominence, Shape, Sound }
@@ -202,6 +203,7 @@ pub fn share_frames(cues: [Cue], frames: Size, hold: Size) -> List<Size> {
   require not cues.is_empty(), hold >= 1
   claim result.size == cues.size and result.sum() == frames
   claim closures_come_first(cues, result, frames)
+  claim closures_get_their_time(cues, result, frames, hold)
   claim give_way_in_order(cues, result)
   claim fills_the_room(cues, result, frames, hold)
   claim every at, cue in cues {
@@ -263,6 +265,12 @@ fn play(cues: [Cue], lengths: [Size]) -> List<Shape> {
 
   claim every hold: Size {
     if last_long_enough(cues, lengths, hold) { is_steady(result, hold) }
+  }
+
+  claim every least: Size {
+    if every at, cue in cues { cue.shape != :closed or lengths[at] >= least } {
+      closings_last(result, least)
+    }
   }
 
   var shapes = List<Shape>()
@@ -337,6 +345,7 @@ pub fn fit(said: [Sound], frames: Size, hold: Size) -> List<Shape> {
 
   prove follows_sounds(shapes, said, hold)
   prove closes_apart(shapes, said, hold)
+  prove stays_closed(shapes, said, hold)
   prove opens(shapes, said, hold)
   prove if frames >= hold or closures > 0 { last_long_enough(cues, lengths, hold) }
   shapes

@@ -64,6 +64,16 @@ pub spec fn closures_come_first(cues: [Cue], lengths: [Size], frames: Int) -> Bo
   }
 }
 
+// Each closure gets half a hold if there are enough frames for that.
+pub spec fn closures_get_their_time(cues: [Cue], lengths: [Size], frames: Int, hold: Int) -> Bool {
+  lengths.size == cues.size and every at, cue in cues {
+    if cue.shape == :closed
+        and frames >= closing_time(cues.count(each => each.shape == :closed), hold) {
+      2 * lengths[at] >= hold
+    }
+  }
+}
+
 // Whether one cue is more prominent than another, or as prominent and earlier.
 pub spec fn outranks(cues: [Cue], at: Int, other: Int) -> Bool {
   0 <= at < cues.size
@@ -138,6 +148,7 @@ pub spec fn is_fair_fit(
   are_cues_for(cues, said)
     and plays(shapes, cues, lengths)
     and closures_come_first(cues, lengths, shapes.size)
+    and closures_get_their_time(cues, lengths, shapes.size, hold)
     and give_way_in_order(cues, lengths)
     and fills_the_room(cues, lengths, shapes.size, hold)
 }
@@ -159,6 +170,16 @@ pub spec fn closings_in(shapes: [Shape]) -> Int {
   closings_in(earlier) + if last == :closed and earlier.last() != :closed { 1 } else { 0 }
 }
 
+// Each time that the lips close, they stay closed for at least this many frames.
+pub spec fn closings_last(shapes: [Shape], frames: Int) -> Bool {
+  every frame, shape in shapes {
+    if shape == :closed and (frame == 0 or shapes[frame - 1] != :closed) {
+      frame + frames <= shapes.size
+        and every later in frame..frame + frames { shapes[later] == :closed }
+    }
+  }
+}
+
 // The most shapes that the word can need, besides its closures.
 pub spec fn openings_in(said: [Sound]) -> Int {
   said.count(sound => sound is not :m | :b | :p) + said.count(sound => sound.glide is not none)
@@ -169,6 +190,14 @@ pub spec fn closes_apart(shapes: [Shape], said: [Sound], hold: Int) -> Bool {
   opaque
   if shapes.size >= parting_time(closures_in(said), hold) {
     closings_in(shapes) == closures_in(said)
+  }
+}
+
+// With room for its closures, the lips stay closed for at least half a hold each time they close.
+pub spec fn stays_closed(shapes: [Shape], said: [Sound], hold: Int) -> Bool {
+  opaque
+  if shapes.size >= closing_time(closures_in(said), hold) {
+    closings_last(shapes, closing_time(1, hold))
   }
 }
 
@@ -190,6 +219,7 @@ pub spec fn shows(shapes: [Shape], said: [Sound], hold: Int) -> Bool {
   opaque
   follows_sounds(shapes, said, hold)
     and closes_apart(shapes, said, hold)
+    and stays_closed(shapes, said, hold)
     and opens(shapes, said, hold)
     and every shape in shapes { has_shape(said, shape) }
 }

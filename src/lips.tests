@@ -134,3 +134,7 @@ test "what's reported as dropped is what isn't seen, and is the least noticeable
 test "the lips open between the two closures of a quick word" {
   expect drawn("0 0.25 Mia: mummy", 12) == "MuM........."
 }
+
+test "each closure has its half hold, though a vowel's share of the time would leave it less" {
+  expect drawn("0 0.184 Mia: map", 60) == "MMMAAAAAMMM".pad_end(60, '.')
+}
