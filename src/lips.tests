@@ -138,3 +138,8 @@ test "the lips open between the two closures of a quick word" {
 test "each closure has its half hold, though a vowel's share of the time would leave it less" {
   expect drawn("0 0.184 Mia: map", 60) == "MMMAAAAAMMM".pad_end(60, '.')
 }
+
+test "a quick word opens the lips at 30 frames a second" {
+  expect drawn("0 0.2 Mia: maybe", 30) == "MuuMEE........................"
+  expect drawn("0.5 0.58 Mia: I", 30) == "...............AA............."
+}

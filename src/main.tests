@@ -114,3 +114,10 @@ test "a shape between two closures is the last to be dropped" with scenarios {
       """
   })
 }
+
+test "two quick words drop nothing at 30 frames a second" with scenarios {
+  with_tool(() => {
+    expect run_command("sounds - --fps 30", input: "0 0.2 Mia: maybe\n0.5 0.58 I\n").stdout
+      == "0.000 0.200 Mia: maybe = M EY B IY\n0.500 0.580 Mia: I = AY\n"
+  })
+}
