@@ -21,10 +21,11 @@ pub fn frame_at(time: Millis, fps: Fps) -> Size { time * fps / 1000 }
 // nearest its start up to, but not including, the one nearest its end.
 pub fn nearest_frame(time: FilmMillis, fps: Fps) -> Size { (time * fps + 500) / 1000 }
 
-// The fewest frames for which a mouth shape can be seen: about a twelfth of a second.
+// The fewest frames for which a mouth shape can be seen: a twelfth of a second, to the nearest
+// frame. An exact half rounds down.
 pub fn hold_frames(fps: Fps) -> Size {
-  claim result >= 1 and 12 * result + 6 > fps
-  claim result == 1 or 12 * result - 6 <= fps
+  claim result >= 1 and 12 * result + 6 >= fps
+  claim result == 1 or 12 * result - 6 < fps
 
   max((fps + 6) / 12, 1)
 }
