@@ -5,9 +5,6 @@
   "always", so they do, on the frame in which the word starts, even if that takes the frame from the
   word beside it, whose sounds then share the frames that are left. When a word has more closures
   than frames, its lips stay closed throughout.
-- **Should a very brief word open the mouth?** Taken as no, since it would flicker. At 30 frames a
-  second, an "a" or "I" of 0.08 seconds is said with the shape that came before, even closed or
-  resting lips. The alternative is to borrow frames from the word or the silence beside it.
 - **Does a `say` correction reach inside a longer word?** Taken as only before one ending: 's, 'm,
   'd, 'll, 're, 've or n't. "Zoe-Ann", "Zoe—wait", "Zoes" and "Zoe'd've" are other words, and are
   guessed without a warning until they have their own. The alternative is to correct each part.
@@ -20,7 +17,6 @@
   such as "these:". So with no `cast` line, a new speaker's "Ben:" whose word is missing is said by
   the face before, and so is what follows.
 - **How long is a long silence?** Taken as 0.3 seconds or more between one face's words.
-- **How brief is a flicker?** Taken as less than a twelfth of a second, to the nearest frame.
 - **How long and how smooth can a film be?** SPEC.md gives no limits. Times are read to the
   millisecond and have to be within 24 hours, so that a mistyped one is reported and doesn't fill
   the memory. The frame rate is a whole number from 1 to 120.
@@ -45,6 +41,10 @@
   are S, Z, SH, ZH, CH and JH. The vowels that slide are AW, AY, EY, OW and OY.
 - That order picks one shape between each two closures of a word, and those are kept ahead of all
   its other open shapes. The same order decides among them, and among the rest.
+- A flicker is anything briefer than a hold: a twelfth of a second to the nearest frame, with an
+  exact half rounded down, and at least one frame. That's 2 frames at 30 a second, and 1 at 18.
+- A word borrows no frames to open the mouth. One that's briefer than a hold may be said with the
+  shape that came before, even closed or resting lips.
 - Each closure lasts at least half a hold, rounded up, whenever its word has that many frames for
   each. A shape that would flicker is replaced by the one before it, and a mouth keeps its shape
   through a pause of under 0.3 seconds.
@@ -64,6 +64,7 @@
 - A comment is a line that starts with #, or follows a # that has a space on each side.
 - A face blinks every two to five seconds, and raises its brows as it starts to speak after 1.5
   seconds of silence. The same script always gives the same film.
+- A blink shuts the eyes for a twelfth of a second, with an exact half frame rounded up.
 - A speaker looks at whichever of the earlier speakers finishes last, and at the audience in the
   middle of a long phrase.
 - When two speak at once, the others look at the one who cut in, or at the one on the right if both

@@ -48,7 +48,8 @@ ends in ? or !, or has stars around it. The sounds' names are ARPAbet's, as on t
 ## What's proved
 
 **Mouths.** These hold for the poses that the sheet and the SVG are made from, for any words and
-frame rate. A *hold* is a twelfth of a second, to the nearest frame, and at least one frame.
+frame rate. A *hold* is a twelfth of a second, to the nearest frame, and at least one frame. An
+exact half rounds down.
 - Every face has exactly one mouth shape on every frame, and the film ends on the first whole second
   that's at least half a second after the last word.
 - If a word's sounds include M, B or P, the lips are closed on a frame during that word. The word

@@ -3,7 +3,7 @@ import random
 import unicode
 import ./script { Word }
 import ./spelling
-import ./timing { Fps, hold_frames, nearest_frame }
+import ./timing { Fps, nearest_frame }
 
 pub type Eyes = open | half | shut
 pub type Brows = level | raised
@@ -17,13 +17,14 @@ const brow_linger = 250
 pub fn blinks(place: Size, fps: Fps, frames: Size) -> List<Eyes> {
   claim result.size == frames
 
-  hold = hold_frames(fps)
+  // The eyes are shut for a twelfth of a second. Unlike a mouth's hold, an exact half rounds up.
+  shut_frames = max((fps + 6) / 12, 1)
   var rng = random.new(place), track = List<Eyes>()
   track.grow_by(fps + rng.below(2 * fps), :open)
   while track.size < frames {
-    track.grow_by(hold / 2, :half)
-    track.grow_by(hold, :shut)
-    track.grow_by(hold / 2, :half)
+    track.grow_by(shut_frames / 2, :half)
+    track.grow_by(shut_frames, :shut)
+    track.grow_by(shut_frames / 2, :half)
     track.grow_by(2 * fps + rng.below(3 * fps), :open)
   }
 

@@ -38,3 +38,9 @@ test "a turn starts after exactly a second and a half of silence" {
   expect raised("0 0.5 Mia: so\n2 2.5 it") == "^^^-----^^^---------"
   expect raised("0 0.5 Mia: so\n1.999 2.5 it") == "^^^-----------------"
 }
+
+test "a blink rounds an exact half frame up" {
+  expect blinks(0, 18, 180).chunks_by(eyes => eyes == :open)[1] == [:half, :shut, :shut, :half]
+  expect blinks(0, 30, 300).chunks_by(eyes => eyes == :open)[1]
+    == [:half, :shut, :shut, :shut, :half]
+}

@@ -94,7 +94,7 @@ test "any speech closes, rests and doesn't flicker" (speech: List<Utterance>, fp
   }
 
   for run in track.chunks_by(shape => shape) {
-    expect run[0] is :closed | :rest or F64(run.size) >= (F64(fps) / 12.0).round()
+    expect run[0] is :closed | :rest or F64(run.size) >= F64(fps) / 12.0 - 0.5
   }
 }
 

@@ -27,7 +27,7 @@ pub fn hold_frames(fps: Fps) -> Size {
   claim result >= 1 and 12 * result + 6 >= fps
   claim result == 1 or 12 * result - 6 < fps
 
-  max((fps + 6) / 12, 1)
+  max((fps + 5) / 12, 1)
 }
 
 // Reads a number of seconds, to the nearest millisecond.
@@ -39,7 +39,7 @@ pub fn read_seconds(text: Str) -> Millis? {
 
 pub fn write_seconds(millis: Size) -> Text { "{millis / 1000}.{(millis % 1000).zero_pad(3)}" }
 
-expect [1, 12, 17, 18, 24, 25, 30, 60].map(fps => hold_frames(fps)) == [1, 1, 1, 2, 2, 2, 3, 5]
+expect [1, 12, 17, 18, 24, 25, 30, 60].map(fps => hold_frames(fps)) == [1, 1, 1, 1, 2, 2, 2, 5]
 expect read_seconds("1.2345678") == 1235
 expect read_seconds("86400") == 86_400_000
 
