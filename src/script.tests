@@ -256,3 +256,9 @@ test "a correction reaches its word however either is punctuated" (on_say: Spoke
   word = written.replace("'", each("'", "’", "‘"))
   expect heard("say {on_say.text()} = ZH\n0 1 Mia: {word}") == ["ZH"]
 }
+
+test "a correction reaches a part of a joined word, unless one reaches the whole" {
+  says = "say Siobhan = SH IH V AO N\nsay Siobhan-Ann = SH AH V AA N AE N"
+  expect heard("{says}\n0 1 Mia: Siobhan—wait!\n1 2 ex-Siobhan's\n2 3 Siobhan-Ann's")
+    == ["SH IH V AO N W EY T", "EH K S SH IH V AO N Z", "SH AH V AA N AE N Z"]
+}
