@@ -262,3 +262,31 @@ test "a correction reaches a part of a joined word, unless one reaches the whole
   expect heard("{says}\n0 1 Mia: Siobhan—wait!\n1 2 ex-Siobhan's\n2 3 Siobhan-Ann's")
     == ["SH IH V AO N W EY T", "EH K S SH IH V AO N Z", "SH AH V AA N AE N Z"]
 }
+
+table Joint | text: Str {
+  hyphen    | "-"
+  dash      | "—"
+  slash     | "/"
+  dots      | "…"
+}
+
+test "each part of a joined word has its correction, or else its guess" (
+  first: Spoken,
+  rest: List<(Joint, Spoken)>,
+  says: List<(Stem, Ending, Said)>,
+) {
+  var text = "", corrected = Map<(Stem, Ending), Text>()
+  for (stem, ending, said) in says {
+    names = corrected.get_or_insert((stem, ending), sounds.write(said))
+    text += "say {stem.upper}{ending.letters} = {names}\n"
+  }
+
+  word = first.text() + rest.map(((joint, part)) => "{joint.text}{part.text()}").join("")
+  expected = ([first] + rest.map(((_, part)) => part)).map(part => {
+    if corrected.get((part.stem, part.ending)) is some(names) { return "{names}" }
+    if corrected.get((part.stem, :bare)) is some(names) { return "{names}{part.ending.names}" }
+    sounds.write(spelling.guess(part.text()) else panic("each stem can be guessed"))
+  })
+
+  expect heard("{text}0 1 Mia: {word}") == [expected.join(" ")]
+}
