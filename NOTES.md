@@ -5,9 +5,6 @@
   "always", so they do, on the frame in which the word starts, even if that takes the frame from the
   word beside it, whose sounds then share the frames that are left. When a word has more closures
   than frames, its lips stay closed throughout.
-- **Does a `say` correction reach inside a longer word?** Taken as only before one ending: 's, 'm,
-  'd, 'll, 're, 've or n't. "Zoe-Ann", "Zoe—wait", "Zoes" and "Zoe'd've" are other words, and are
-  guessed without a warning until they have their own. The alternative is to correct each part.
 - **Should algebra be refused until it has a correction?** For now, punctuation beside letters is
   silent, so "-x", "x*y" and "a/b" are guessed with no "minus", "times" or "over". And a word can't
   have an equals sign, so "a=b" is the word "a", corrected to the sound B.
@@ -28,7 +25,7 @@
 3. A mouth rests during a long silence.
 4. Every frame has exactly one mouth shape for each face, and the picture shows what the sheet says.
 5. No open mouth flickers past too briefly to be seen.
-6. My correction always beats the guess.
+6. My correction always beats the guess, also in a part of a joined word.
 7. A face that's listening looks toward the one that's speaking.
 8. If a word has half a hold, rounded up, for each closure, and a hold between each two, I see each
    closure by itself, for at least that half hold.
@@ -55,6 +52,12 @@
 - A `say` correction ignores case, and punctuation around a word or before its ending, as in
   "Jr.'s". It carries over to endings such as 's. A word's own correction beats it. Two that
   disagree are a mistake.
+- If no correction reaches a whole word, each of its parts takes its own `say` line, with the same
+  endings, and the other parts are guessed. Parts are joined by any silent punctuation but an
+  apostrophe. Each is looked up alone, so `say Zoe-Ann` doesn't reach "Zoe-Ann—wait". A word that
+  can't be guessed, such as "3.5", needs a correction for the whole of it.
+- The endings are 's, 'm, 'd, 'll, 're, 've and n't, one at a time. "Zoes" and "Zoe'd've" are other
+  words than "Zoe".
 - A dash or a dot before a number is part of it, so 5, -5 and .5 each need their own correction. So
   does each word that's only punctuation, such as / or -.
 - Names ignore case and the kind or number of spaces within them. With no `cast` line, faces stand

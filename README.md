@@ -37,6 +37,9 @@ Each word has a line: its start and end in seconds, its speaker if that has chan
 Faces may talk over each other, but one face's words can't overlap. The brows go up for a word that
 ends in ? or !, or has stars around it. The sounds' names are ARPAbet's, as on the chart.
 
+A `say` line also covers its word with an ending, as in "Zoe's", and as a part of a joined word, as
+in "Zoe—wait!". A correction for the whole word comes first.
+
 ## The sheet
 
     frame,seconds,face,mouth,eyes,brows,gaze,word
@@ -91,6 +94,7 @@ are the same word, and list the endings, so those jobs are only tested.
 ## What's only tested
 
 - Guessing sounds from spelling. English being what it is, some guesses are wrong.
+- That each part of a joined word takes its `say` line, which is tried on generated words.
 - That each line of a script becomes a word with the right text, times and speaker, and that
   mistakes are refused.
 - How a word's spare frames are shared among its shapes, and the list of dropped sounds.

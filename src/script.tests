@@ -117,6 +117,10 @@ fn Spoken.text(self) -> Text {
   "{@marks.before}{letters}{@marks.between}{@ending.letters}{@marks.after}"
 }
 
+fn Spoken.guess(self) -> Text {
+  sounds.write(spelling.pronounce(@text(), Map()) else panic("each stem can be guessed"))
+}
+
 test "each word has its own correction, or else the script's, or else the guess" (
   first: Spoken,
   rest: List<Spoken>,
@@ -146,7 +150,7 @@ test "each word has its own correction, or else the script's, or else the guess"
     } else if corrected.get(word.stem) is some(names) {
       "{names}{word.ending.names}"
     } else {
-      sounds.write(spelling.guess(word.text()) else panic("each stem can be guessed"))
+      word.guess()
     }
 
     expect found.text == word.text() and sounds.write(found.sounds) == expected
@@ -285,8 +289,20 @@ test "each part of a joined word has its correction, or else its guess" (
   expected = ([first] + rest.map(((_, part)) => part)).map(part => {
     if corrected.get((part.stem, part.ending)) is some(names) { return "{names}" }
     if corrected.get((part.stem, :bare)) is some(names) { return "{names}{part.ending.names}" }
-    sounds.write(spelling.guess(part.text()) else panic("each stem can be guessed"))
+    part.guess()
   })
 
   expect heard("{text}0 1 Mia: {word}") == [expected.join(" ")]
+}
+
+test "corrections for its parts don't save a word that can't be guessed" {
+  says = "say 3 = TH R IY\nsay 5 = F AY V\nsay R = AA R\nsay B = B IY\nsay ' = K W OW T"
+  word = each("3.5", "R-3", "R&B", "R﹠B", "'-'")
+  expect read("{says}\n0 1 Mia: {word}") fails Mistake { line: 6, problem: :unguessable(_) }
+}
+
+test "a correction reaches only a whole part, with the same accents" {
+  word = each("Zoes", "ex-Zoes", "O'Zoe", "O＇Zoe", "Zoë-Ann", "Zoe'd've", "'oh!'—so")
+  expect heard("say Zoe = ZH\nsay ' = ZH\n0 1 Mia: {word}") == heard("0 1 Mia: {word}")
+  expect heard("say José = ZH\n0 1 Mia: José-José") == ["ZH ZH"]
 }

@@ -186,13 +186,9 @@ pub fn key(word: Str) -> Text {
   spelled
 }
 
-// Returns none if the spelling doesn't tell how the word is said, as with digits, signs and other
-// alphabets. Each part of a word such as "mother-in-law" is guessed by itself.
-pub fn guess(word: Str) -> List<Sound>? {
-  // Unlike a plain e, a final é is heard, as in café.
-  var spelled = key(word)
-  if spelled.strip_suffix("é") is some(stem) { spelled = "{stem}ay" }
-
+// Returns none if the spelling doesn't tell how it's said, as with digits, signs and other
+// alphabets.
+fn guess_letters(spelled: Str) -> List<Sound>? {
   var letters = ""
   for c in unicode.nfkd(spelled).chars {
     if c is 'a'..='z' | '\'' {
@@ -204,8 +200,42 @@ pub fn guess(word: Str) -> List<Sound>? {
     }
   }
 
-  said = letters.words().list().flat_map(part => sound_out(part))
-  if said.is_empty() { none } else { said }
+  letters.words().list().flat_map(word => sound_out(word))
+}
+
+// Whether this mark joins two parts of a word. No form of an apostrophe or a spoken sign does.
+fn is_joint(c: Char) -> Bool {
+  is_silent_mark(c)
+    and unicode.nfkd("{c}").chars.all(plain => plain != '\'' and is_silent_mark(plain))
+}
+
+type Part { spelled: Text, guessed: List<Sound> }
+
+// Guesses each part of a word such as "mother-in-law" by itself. Returns none if any part can't be
+// guessed, or if they're all silent.
+fn guess_parts(word_key: Str) -> List<Part>? {
+  pieces = unicode.split_where(word_key, is_joint)
+  var parts = List<Part>()
+  for at, piece in pieces {
+    if piece.trim_chars("'").is_empty() { continue }
+
+    // Unlike a plain e, a word's final é is heard, as in café.
+    guessed = try if at == pieces.size - 1 and piece.strip_suffix("é") is some(stem) {
+      guess_letters("{stem}ay")
+    } else {
+      guess_letters(piece)
+    }
+
+    // An ending belongs to the part before it even if marks come between, as in "*Zoe*'s—wait".
+    if contractions.has(piece) and edit parts.last() is some(last) {
+      last.spelled += piece
+      last.guessed += guessed
+    } else {
+      parts.push(Part { spelled: piece, guessed })
+    }
+  }
+
+  if parts.all(each => each.guessed.is_empty()) { none } else { parts }
 }
 
 // Whether the word is a corrected one with this ending added.
@@ -225,8 +255,21 @@ pub spec fn obeys(word: Str, heard: [Sound], corrections: Map<Text, List<Sound>>
     }
 }
 
-// Prefers a correction to a guess. Corrections are found by `key`, and one for "Zoe" also covers
-// "Zoe's" and "*Zoe*'s".
+// Corrections are found by `key`, and one for "Zoe" also covers "Zoe's" and "*Zoe*'s".
+fn correction_for(word_key: Str, corrections: Map<Text, List<Sound>>) -> List<Sound>? {
+  if corrections.get(word_key) is some(corrected) { return corrected }
+  for ending, said in contractions {
+    if word_key.strip_suffix(ending) is some(stem)
+        and corrections.get(key(stem)) is some(corrected) {
+      return corrected + said
+    }
+  }
+
+  none
+}
+
+// Prefers a correction for the whole word. Failing that, a word that can be guessed is said part by
+// part, and each part prefers its correction to its guess.
 pub fn pronounce(word: Str, corrections: Map<Text, List<Sound>>) -> List<Sound>? {
   claim if corrections.get(key(word)) is some(corrected) { result == corrected }
   claim if result is some(heard) {
@@ -236,13 +279,7 @@ pub fn pronounce(word: Str, corrections: Map<Text, List<Sound>>) -> List<Sound>?
   }
 
   word_key = key(word)
-  if corrections.get(word_key) is some(corrected) { return corrected }
-  for ending, said in contractions {
-    if word_key.strip_suffix(ending) is some(stem)
-        and corrections.get(key(stem)) is some(corrected) {
-      return corrected + said
-    }
-  }
-
-  guess(word)
+  if correction_for(word_key, corrections) is some(corrected) { return corrected }
+  parts = try guess_parts(word_key)
+  parts.flat_map(each => correction_for(key(each.spelled), corrections) else each.guessed)
 }

@@ -1,3 +1,5 @@
+fn guess(word: Str) -> List<Sound>? { pronounce(word, Map()) }
+
 fn said(word: Str) -> Text {
   sounds.write(guess(word) else panic("{word} can be guessed"))
 }
