@@ -306,3 +306,10 @@ test "a correction reaches only a whole part, with the same accents" {
   expect heard("say Zoe = ZH\nsay ' = ZH\n0 1 Mia: {word}") == heard("0 1 Mia: {word}")
   expect heard("say José = ZH\n0 1 Mia: José-José") == ["ZH ZH"]
 }
+
+test "an equation is refused until it's corrected" {
+  expect read("0 1 Mia: x=y") fails Mistake { line: 1, problem: :unguessable("x=y") }
+  text = "say = = IY K W AH L Z\n0 2 Mia: x=y = EH K S IH Z W AY\n2 3 =\n3 4 = = IH Z"
+  expect outline(text) == "Mia: x=y = ="
+  expect heard(text) == ["EH K S IH Z W AY", "IY K W AH L Z", "IH Z"]
+}
