@@ -313,3 +313,31 @@ test "an equation is refused until it's corrected" {
   expect outline(text) == "Mia: x=y = ="
   expect heard(text) == ["EH K S IH Z W AY", "IY K W AH L Z", "IH Z"]
 }
+
+type Symbol = letter | equals
+
+// Y is also a sound's name, so a word that's cut in the wrong place may well be accepted.
+test "a word keeps every equals sign but the one before its sounds" (
+  first: Symbol,
+  rest: List<Symbol>,
+  before: Gap,
+) {
+  word = ([first] + rest).map(symbol => if symbol == :letter { "y" } else { "=" }).join("")
+  after = each("", " ", "\t")
+  comment = each("", " # a = M", "  # a")
+  corrected = "{word}{before.text}={after}ZH{comment}"
+  on_say = "say {corrected}\n0 1 Mia: {word}{comment}"
+  on_line = "0 1 Mia: {corrected}"
+  if before != :missing or not after.is_empty() {
+    expect outline(on_line) == "Mia: {word}" and heard(on_line) == ["ZH"]
+  } else {
+    expect read(on_line) fails Mistake { line: 1, problem: :unguessable(_) }
+  }
+
+  // In "Mia: =y", the last equals sign has a space before it, so the word is missing.
+  if word.cut_last('=') is ("", some(letters)) and not letters.is_empty() {
+    expect read(on_say) fails Mistake { line: 2, .. }
+  } else {
+    expect outline(on_say) == "Mia: {word}" and heard(on_say) == ["ZH"]
+  }
+}
