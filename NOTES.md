@@ -6,8 +6,7 @@
   word beside it, whose sounds then share the frames that are left. When a word has more closures
   than frames, its lips stay closed throughout.
 - **Should algebra be refused until it has a correction?** For now, punctuation beside letters is
-  silent, so "-x", "x*y" and "a/b" are guessed with no "minus", "times" or "over". And a word can't
-  have an equals sign, so "a=b" is the word "a", corrected to the sound B.
+  silent, so "-x", "x*y" and "a/b" are guessed with no "minus", "times" or "over".
 - **Should a guess lean toward closing the lips?** It doesn't. "PTA", "cupholder" and "tophat" lose
   their P, and "brr" and "pfft" are spelled out, until they're corrected.
 - **Should every word that ends in a colon need its speaker?** Taken as no, for the sake of words
@@ -47,6 +46,7 @@
   through a pause of under 0.3 seconds.
 - A word with digits, signs or letters outside the English alphabet is refused until it has a
   correction, since a wrong guess could miss an M, B or P. Accents are fine.
+- In the sheet, a cell that a spreadsheet would run as a formula gets a ' before it, as "=" does.
 - A word with no vowels, such as BBC, is spelled out, unless it's a noise. The noises are hm,
   hmm, mm, sh, shh, psst and any such word with a letter three times running, as in "brrr".
 - A `say` correction ignores case, and punctuation around a word or before its ending, as in

@@ -40,6 +40,10 @@ ends in ? or !, or has stars around it. The sounds' names are ARPAbet's, as on t
 A `say` line also covers its word with an ending, as in "Zoe's", and as a part of a joined word, as
 in "Zoe—wait!". A correction for the whole word comes first.
 
+On a word's line, the sounds follow the last equals sign, if that has a space on at least one side
+and something besides a comment after it. On a `say` line they follow the last one, however it's
+spaced. Any other equals sign belongs to the word, so "x=y" and "=" are words that need correcting.
+
 ## The sheet
 
     frame,seconds,face,mouth,eyes,brows,gaze,word

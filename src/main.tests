@@ -121,3 +121,13 @@ test "two quick words drop nothing at 30 frames a second" with scenarios {
       == "0.000 0.200 Mia: maybe = M EY B IY\n0.500 0.580 Mia: I = AY\n"
   })
 }
+
+test "a word with an equals sign is whole in the balloon and the sheet" with scenarios {
+  // The quotes and the ' keep a spreadsheet from running a formula.
+  (word, cell) = each(("x=y", `"x=y"`), ("=", `"'="`))
+  with_tool(() => {
+    input = "0 1 Mia: {word} = IH Z"
+    expect run_command("animate - --svg -", input: input).stdout.contains(">{word}</text>")
+    expect run_command("animate - --sheet -", input: input).stdout.contains(cell)
+  })
+}

@@ -86,12 +86,21 @@ fn read_sounds(names: Str) -> List<Sound> {
   said
 }
 
+// Splits what follows a word's times at the last equals sign, if that has a space beside it and
+// something after it. Any other equals sign belongs to the word, as in "x=y" or a lone "=".
+fn cut_sounds(label: Str) -> (Str, Str?) {
+  (before, some(names)) = label.cut_last('=') else return (label, none)
+  next = names.chars.first() else return (label, none)
+  previous = before.chars.last() else ' '  // A space came between the times and the label.
+  if previous.is_space() or next.is_space() { (before, names) } else { (label, none) }
+}
+
 data Correction { word: Text, key: Text, sounds: List<Sound> }
 
 // Reads `say WORD = SOUNDS`, or returns none for any other kind of line.
 fn read_correction(line: Str) -> Correction? {
   ("say", rest) = cut_first_word(without_comment(line)) else return none
-  (spelled, some(names)) = rest.cut('=') else fail Problem.bad_correction
+  (spelled, some(names)) = rest.cut_last('=') else fail Problem.bad_correction
   word = one_word(spelled)
   Correction { word, key: spelling.key(word), sounds: read_sounds(names) }
 }
@@ -158,7 +167,7 @@ fn Draft.add_word(edit self, text: Str, line: Int, corrections: Corrections) {
   end = read_time(end_text)
   if end <= start { fail Problem.ends_too_soon }
 
-  (named_word, correction) = label.cut('=')
+  (named_word, correction) = cut_sounds(label)
   var spoken = unicode.trim(named_word)
   if spoken.cut(':') is (name, some(rest)) and rest.trim_start().size < rest.size {
     @change_speaker(unicode.trim(name))

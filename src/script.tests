@@ -61,7 +61,8 @@ test "a cast sets the order, and may have faces that never speak" {
 
 test "a mistake in a correction or the cast is reported with its line" {
   expect read("say Zoe Z OW IY") fails Mistake { line: 1, problem: :bad_correction }
-  expect read("0 1 Mia: hi =") fails Mistake { line: 1, problem: :bad_correction }
+  expect read("0 1 Mia: hi =") fails Mistake { line: 1, problem: :not_one_word("hi =") }
+  expect read("say hi =") fails Mistake { line: 1, problem: :bad_correction }
   expect read("say Zoe = Z O") fails Mistake { line: 1, problem: :unknown_sound("O") }
   expect read("say a = EY\nsay A = AH") fails Mistake { line: 2, problem: :corrected_twice("A") }
   expect read(each("cast", "cast Mia, mia")) fails Mistake { line: 1, problem: :bad_cast }

@@ -11,8 +11,8 @@ spec fn are_corrections_in(corrections: Corrections, lines: [Str]) -> Bool {
     }
 }
 
-// What follows the = on a word's line, after its two times.
-fn own_correction(text: Str) -> Str? { cut_first_word(cut_first_word(text).1).1.cut('=').1 }
+// The sounds that are written on a word's line, after its two times.
+fn own_correction(text: Str) -> Str? { cut_sounds(cut_first_word(cut_first_word(text).1).1).1 }
 
 // The word has the sounds that are written on its line, or else those that a `say` line gives it.
 spec fn has_corrected_sounds(word: Word, text: Str, corrections: Corrections) -> Bool {
