@@ -131,3 +131,23 @@ test "a word with an equals sign is whole in the balloon and the sheet" with sce
     expect run_command("animate - --sheet -", input: input).stdout.contains(cell)
   })
 }
+
+test "words that are signs are listed so that they read back" with scenarios {
+  with_tool(() => {
+    listed = run_command("sounds -", input: """
+      say = = IY K W AH L Z
+      0 2 Mia: x=y = EH K S IH Z W AY
+      2 3 =
+      3 4 = = IH Z
+      4 5 Ben: #= HH AE SH
+      """)
+    expect listed.stdout == """
+      0.000 2.000 Mia: x=y = EH K S IH Z W AY
+      2.000 3.000 Mia: = = IY K W AH L Z
+      3.000 4.000 Mia: = = IH Z
+      4.000 5.000 Ben: #= HH AE SH
+
+      """
+    expect run_command("sounds -", input: listed.stdout) == listed
+  })
+}
