@@ -1,4 +1,5 @@
 // These tests run the real main on a simulated machine.
+import unicode
 import server/scenarios { CommandResult, read_file, run_command }
 
 const talk = "0 0.5 Mia: me\n0.5 1 Ben: oh\n"
@@ -149,5 +150,48 @@ test "words that are signs are listed so that they read back" with scenarios {
 
       """
     expect run_command("sounds -", input: listed.stdout) == listed
+  })
+}
+
+// Each of these but the letter means something to a script or to a terminal.
+table Piece | text: Str {
+  letter    | "y"
+  hash      | "#"
+  equals    | "="
+  colon     | ":"
+  escape    | "\u{1b}"
+  direction | "\u{200f}"
+}
+
+table Space      | text: Str {
+  plain          | " "
+  tab            | "\t"
+  hard           | "\u{a0}"
+  line_separator | "\u{2028}"
+}
+
+type Token = List<Piece> where 1 <= it.size <= 2
+
+fn spell(token: Token) -> Text { token.map(piece => piece.text).join("") }
+
+test "any listed line is safe to print, and reads back with its speaker, times, word and sounds" (
+  first_name: Token,
+  other_names: List<(Space, Token)>,
+  word: Token,
+  start: u16,
+  length: u8,
+) with scenarios {
+  name =
+    spell(first_name) + other_names.map(((space, token)) => "{space.text}{spell(token)}").join("")
+  times = "{timing.write_seconds(start)} {timing.write_seconds(Int(start) + length + 1)}"
+
+  // With tabs around it, a # doesn't start a comment.
+  input = "{times}\t{name.replace(":", "y").replace("# ", "#\t")}:\t{spell(word)}\t= K L AE P"
+  face = script.read(input)[0]
+  with_tool(() => {
+    line = run_command("sounds -", input: input).stdout.trim_suffix("\n")
+    again = script.read(line)[0]
+    expect again.words == face.words and unicode.words(again.name) == unicode.words(face.name)
+    expect line.chars.all(c => c is not '\u{1b}' | '\t' | '\u{2028}')
   })
 }
