@@ -28,6 +28,7 @@
 7. A face that's listening looks toward the one that's speaking.
 8. If a word has half a hold, rounded up, for each closure, and a hold between each two, I see each
    closure by itself, for at least that half hold.
+9. Every line that `sounds` prints reads back with the same speaker, times, word and sounds.
 
 ## Other rules that a user would notice
 - A frame belongs to the word that's being said at its middle.
@@ -64,7 +65,10 @@
   in the order in which the script names them. With one, any other name is a mistake.
 - A word that looks like a mistyped speaker is refused, as "Ben:hello" is, or "Ben:" once there's a
   face called Ben. To have it said, put its speaker before it.
-- A comment is a line that starts with #, or follows a # that has a space on each side.
+- A comment is a line that starts with #, or follows a # that has a space on each side. So `sounds`
+  lists the word "#" as `#= HH AE SH`, and puts a no-break space after a lone # within a name.
+- A control character in a script, other than a tab or another kind of space, is read as U+FFFD.
+  `sounds` lists a tab within a name as a space, and keeps marks that set the direction of text.
 - A face blinks every two to five seconds, and raises its brows as it starts to speak after 1.5
   seconds of silence. The same script always gives the same film.
 - A blink shuts the eyes for a twelfth of a second, with an exact half frame rounded up.

@@ -106,6 +106,7 @@ are the same word, and list the endings, so those jobs are only tested.
   are compared with a plain model on generated talk.
 - Blinks, brows and speech balloons.
 - The command line, and that no output overwrites the script or the other output.
+- That each line from `sounds` reads back, which is tried on generated names and words.
 - That the sheet lists the poses, which is tried on generated talk.
 - That the SVG shows what the sheet says. test/picture.py plays every frame of two scripts at five
   frame rates, and checks that each face shows just the chart's drawing for its mouth, along with

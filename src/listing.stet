@@ -1,17 +1,29 @@
 // Lists each word's sounds, and those that were dropped. The list is itself a script, so a line
 // can be corrected and pasted back.
+import unicode
 import ./film { Film }
 import ./lips
 import ./sounds
 import ./timing { write_seconds }
 
+// Names ignore the kind of space within them. So a tab or a line break is listed as a plain space,
+// and a # that would start a comment is followed by a no-break space.
+fn listed_name(name: Str) -> Text {
+  spaced = unicode.split_where(name, c => c.is_space() and c.is_unsafe_to_print()).join(" ")
+  " {spaced}".replace(" # ", " #\u{a0}").trim_start()
+}
+
 pub fn lines(shown: Film) -> List<Text> {
   var listed = List<(Int, Text)>()
   for actor in shown.actors {
     drops = lips.dropped_sounds(actor.face, actor.poses.map(pose => pose.mouth), shown.fps)
+    name = listed_name(actor.face.name)
     for at, word in actor.face.words {
       var line = "{write_seconds(word.start)} {write_seconds(word.end)} "
-      line += "{actor.face.name}: {word.text} = {sounds.write(word.sounds)}"
+
+      // With a space on each side, a # would start a comment.
+      equals = if word.text == "#" { "=" } else { " =" }
+      line += "{name}: {word.text}{equals} {sounds.write(word.sounds)}"
       if not drops[at].is_empty() { line += "  # drops {sounds.write(drops[at])}" }
       listed.push((word.line, line))
     }

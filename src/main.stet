@@ -1,7 +1,6 @@
 // The command line. Only this module reads or writes files.
 import cli
 import io
-import printf
 import system
 import ./chart
 import ./film { Film }
@@ -96,7 +95,7 @@ fn animate(file: cli.FileOrDash, options: Animate) {
 
 fn list_sounds(file: cli.FileOrDash, options: Sounds) {
   lines = listing.lines(read_film(file, options.fps))
-  write(none, add => for line in lines { add("{printf.replace_control_chars(line)}\n") })
+  write(none, add => for line in lines { add("{line}\n") })
 }
 
 fn run(command: Command) {

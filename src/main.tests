@@ -174,7 +174,7 @@ type Token = List<Piece> where 1 <= it.size <= 2
 
 fn spell(token: Token) -> Text { token.map(piece => piece.text).join("") }
 
-test "any listed line is safe to print, and reads back with its speaker, times, word and sounds" (
+test "a listed line has no control character, and reads back with the same speaker and word" (
   first_name: Token,
   other_names: List<(Space, Token)>,
   word: Token,
@@ -193,5 +193,19 @@ test "any listed line is safe to print, and reads back with its speaker, times, 
     again = script.read(line)[0]
     expect again.words == face.words and unicode.words(again.name) == unicode.words(face.name)
     expect line.chars.all(c => c is not '\u{1b}' | '\t' | '\u{2028}')
+  })
+}
+
+test "a name's spaces and a word's unseen characters are listed so that they read back"
+    with scenarios {
+  (written, listed) = each(
+    ("Mr\tOwl: hi", "Mr Owl: hi"),
+    ("Mr  Owl: #1", "Mr  Owl: #1"),
+    ("No\t#\t1: hi", "No #\u{a0}1: hi"),
+    ("Mia\u{200f}: hi\u{1b}", "Mia\u{200f}: hi\u{fffd}"),
+  )
+  with_tool(() => {
+    expect run_command("sounds -", input: "0 1 {written} = M").stdout
+      == "0.000 1.000 {listed} = M\n"
   })
 }

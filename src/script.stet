@@ -105,7 +105,7 @@ fn read_correction(line: Str) -> Correction? {
   Correction { word, key: spelling.key(word), sounds: read_sounds(names) }
 }
 
-fn read_corrections(lines: [Str]) -> Corrections {
+fn read_corrections(lines: [Text]) -> Corrections {
   claim if succeeds { are_corrections_in(result, lines) }
 
   var corrections = Corrections()
@@ -213,7 +213,15 @@ fn Speaker.face(self) -> Face {
   Face { name: @name, words }
 }
 
-fn lines_of(text: Str) -> List<Str> { text.trim_prefix("\u{feff}").lines() }
+// Control characters other than spaces are replaced here, and not when they're printed, so that a
+// name or a word is safe to list on a terminal and still reads back as itself.
+fn lines_of(text: Str) -> List<Text> {
+  text.trim_prefix("\u{feff}").lines().map(line => {
+    unicode
+      .split_where(line, c => unicode.category(c) == :control and not c.is_space())
+      .join("\u{fffd}")
+  })
+}
 
 // Returns the faces from left to right.
 pub fn read(text: Str) -> List<Face> {

@@ -2,7 +2,7 @@
 part of script
 
 // These are the corrections on all of the `say` lines, and no others.
-spec fn are_corrections_in(corrections: Corrections, lines: [Str]) -> Bool {
+spec fn are_corrections_in(corrections: Corrections, lines: [Text]) -> Bool {
   (every line in lines {
     if read_correction(line) returns some(said) { corrections.get(said.key) == said.sounds }
   })
@@ -23,7 +23,7 @@ spec fn has_corrected_sounds(word: Word, text: Str, corrections: Corrections) ->
   }
 }
 
-spec fn is_corrected(word: Word, lines: [Str], corrections: Corrections) -> Bool {
+spec fn is_corrected(word: Word, lines: [Text], corrections: Corrections) -> Bool {
   1 <= word.line <= lines.size
     and has_corrected_sounds(word, without_comment(lines[word.line - 1]), corrections)
 }
