@@ -1,22 +1,5 @@
 # Notes
 
-## Open questions
-- **Should the lips close for an M, B or P whose word is shorter than a frame?** SPEC.md says
-  "always", so they do, on the frame in which the word starts, even if that takes the frame from the
-  word beside it, whose sounds then share the frames that are left. When a word has more closures
-  than frames, its lips stay closed throughout.
-- **Should algebra be refused until it has a correction?** For now, punctuation beside letters is
-  silent, so "-x", "x*y" and "a/b" are guessed with no "minus", "times" or "over".
-- **Should a guess lean toward closing the lips?** It doesn't. "PTA", "cupholder" and "tophat" lose
-  their P, and "brr" and "pfft" are spelled out, until they're corrected.
-- **Should every word that ends in a colon need its speaker?** Taken as no, for the sake of words
-  such as "these:". So with no `cast` line, a new speaker's "Ben:" whose word is missing is said by
-  the face before, and so is what follows.
-- **How long is a long silence?** Taken as 0.3 seconds or more between one face's words.
-- **How long and how smooth can a film be?** SPEC.md gives no limits. Times are read to the
-  millisecond and have to be within 24 hours, so that a mistyped one is reported and doesn't fill
-  the memory. The frame rate is a whole number from 1 to 120.
-
 ## Rules that must always hold
 1. The lips close for every M, B and P, during the word that has it.
 2. When time is short, other shapes give way first, and the least noticeable go before the rest,
@@ -32,6 +15,12 @@
 
 ## Other rules that a user would notice
 - A frame belongs to the word that's being said at its middle.
+- The lips close even for an M, B or P whose word is shorter than a frame. They do so on the frame
+  in which the word starts, even if that takes the frame from the word beside it, which then has
+  only the frames that are left. A word with more closures than frames stays closed throughout.
+- A long silence is 0.3 seconds or more between one face's words.
+- Times are read to the millisecond, and have to be within 24 hours. The frame rate is a whole
+  number from 1 to 120.
 - After M, B and P, sounds are kept in this order: strong vowels; F, V and W; weak vowels; L, TH and
   hissing sounds; T, D, N, R and Y; and last K, G, NG, HH and the ends of sliding vowels. In a tie,
   the earlier sound stays. The weak vowels are AH, ER and IH, TH includes DH, and the hissing sounds
@@ -47,9 +36,11 @@
   through a pause of under 0.3 seconds.
 - A word with digits, signs or letters outside the English alphabet is refused until it has a
   correction, since a wrong guess could miss an M, B or P. Accents are fine.
-- In the sheet, a cell that a spreadsheet would run as a formula gets a ' before it, as "=" does.
+- Punctuation beside letters is silent, even in algebra. A guess doesn't lean toward closing the
+  lips.
 - A word with no vowels, such as BBC, is spelled out, unless it's a noise. The noises are hm,
-  hmm, mm, sh, shh, psst and any such word with a letter three times running, as in "brrr".
+  hmm, mm, sh, shh, psst and any such word with a letter three times running, as in "brrr". So "brr"
+  and "pfft" are spelled out.
 - A `say` correction ignores case, and punctuation around a word or before its ending, as in
   "Jr.'s". It carries over to endings such as 's. A word's own correction beats it. Two that
   disagree are a mistake.
@@ -64,7 +55,8 @@
 - Names ignore case and the kind or number of spaces within them. With no `cast` line, faces stand
   in the order in which the script names them. With one, any other name is a mistake.
 - A word that looks like a mistyped speaker is refused, as "Ben:hello" is, or "Ben:" once there's a
-  face called Ben. To have it said, put its speaker before it.
+  face called Ben. To have it said, put its speaker before it. Any other word that ends in a colon,
+  such as "these:", needs no speaker.
 - A comment is a line that starts with #, or follows a # that has a space on each side. So `sounds`
   lists the word "#" as `#= HH AE SH`, and puts a no-break space after a lone # within a name.
 - A control character in a script, other than a tab or another kind of space, is read as U+FFFD.
@@ -80,6 +72,7 @@
 - In a silence, the others look at the face that finished last. After half a second, all look ahead.
 - A speech balloon has the face's latest word, and goes half a second after that word ends. It
   leaves out the stars that mark stress. A star that's alone or within a word, as in 2*3, isn't one.
+- In the sheet, a cell that a spreadsheet would run as a formula gets a ' before it, as "=" does.
 - The film ends on the first whole second that's at least half a second after the last word.
 - An output that would overwrite the script or the other output is refused, even if it's the same
   file by way of `-` and the shell's `<` or `>`.

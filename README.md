@@ -44,6 +44,12 @@ On a word's line, the sounds follow the last equals sign, if that has a space on
 and something besides a comment after it. On a `say` line they follow the last one, however it's
 spaced. Any other equals sign belongs to the word, so "x=y" and "=" are words that need correcting.
 
+Three limits to watch for:
+- "-x", "x*y" and "a/b" are guessed without their signs, so there's no "minus", "times" or "over".
+- A guess can miss a P, as it does in "PTA", "cupholder" and "tophat".
+- Without a `cast` line, a new speaker's bare "Ben:" is taken for a word. The face before says it,
+  and what follows.
+
 ## The sheet
 
     frame,seconds,face,mouth,eyes,brows,gaze,word
