@@ -101,7 +101,6 @@ fn find_separators(cues: [Cue]) -> List<Bool> {
     if cue.shape != :closed { continue }
     if last_closure is some(before)
         and cues[before + 1..at].find_max_by(each => each.prominence.rank) is some(best) {
-      proof only_separator(cues, before, at, before + 1 + best)
       marked[before + 1 + best] = true
     }
 

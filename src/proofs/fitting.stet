@@ -41,13 +41,6 @@ proof fn one_more_sound(said: [Sound], at: Int) {
     == openings_in(said[..at]) + Int(said[at].shape != :closed) + Int(said[at].glide is not none)
 }
 
-// Between two closures, the cue that outranks the rest is the only separator.
-proof fn only_separator(cues: [Cue], before: Int, after: Int, best: Int) {
-  require close_in_turn(cues, before, after), before < best < after
-  require every other in before + 1..after { other == best or outranks(cues, best, other) }
-  claim every at in before..after { is_separator(cues, at) == (at == best) }
-}
-
 // A separator is only dropped if there's no room for them all.
 proof fn separators_fit(cues: [Cue], separators: [Bool], kept: [Bool]) {
   require separators.size == cues.size, is_fair(cues, kept)

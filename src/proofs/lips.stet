@@ -211,6 +211,7 @@ proof fn word_survives(
   prove track[from..to] == track[from..first] + track[first..end] + track[end..to]
   if closures_in(word.sounds) > 0 {
     if from == to {
+      // A word with no frame of its own closes the lips on the one that it takes.
       prove takes(word, word.start * fps / 1000, fps)
     } else if track[from..to].find(:closed) is some(found) {
       // This is the frame on which the lips close.
