@@ -1,5 +1,9 @@
 # Notes
 
+## Open questions
+- Should a WAV whose header was never finished be accepted? A converter that writes to a pipe leaves
+  its sizes too large, which looks just like a file that's cut short. For now it's refused.
+
 ## Rules that must always hold
 1. The lips close for every M, B and P, during the word that has it.
 2. When time is short, other shapes give way first, and the least noticeable go before the rest,
@@ -11,7 +15,10 @@
 7. A face that's listening looks toward the one that's speaking.
 8. If a word has half a hold, rounded up, for each closure, and a hold between each two, I see each
    closure by itself, for at least that half hold.
-9. Every line that `sounds` prints reads back with the same speaker, times, word and sounds.
+9. What `sounds` prints reads back, remarks and all, with the same speakers, times, words and sounds.
+10. Playing, paused or just moved, the picture shows the sheet's poses for the moment that the sound
+    has reached, however long the film.
+11. None of my recording is cut off or overwritten.
 
 ## Other rules that a user would notice
 - A frame belongs to the word that's being said at its middle.
@@ -73,6 +80,25 @@
 - A speech balloon has the face's latest word, and goes half a second after that word ends. It
   leaves out the stars that mark stress. A star that's alone or within a word, as in 2*3, isn't one.
 - In the sheet, a cell that a spreadsheet would run as a formula gets a ' before it, as "=" does.
-- The film ends on the first whole second that's at least half a second after the last word.
-- An output that would overwrite the script or the other output is refused, even if it's the same
-  file by way of `-` and the shell's `<` or `>`.
+- The film ends on the first whole second that's at least half a second after the last word, and
+  not before the recording ends. A recording changes no pose. In the frames that it adds, the faces
+  rest, look ahead and go on blinking.
+- An output of `animate` that would overwrite the script, the recording or the other output is
+  refused, even if it's the same file by way of `-` and the shell's `<` or `>`. `sounds` won't print
+  into the recording either.
+- A recording's length is rounded up to the millisecond. Of the words that end later, the one that's
+  highest in the script is named. A fault in the recording is reported before any in the script, and
+  a late word after the script's other mistakes. None of these runs writes anything.
+- A WAV is cut short if it's smaller than its header or any chunk says, or ends within a sample. Its
+  chunks may come in any order, and the last may lack its padding byte.
+- So that no sound is left out unnoticed, a WAV is refused if it has two lots of samples, or bytes
+  that are in no chunk, other than zeros or an ID3 tag at its end. So is one with a float that's
+  infinite or not a number. One with no samples has a length of 0.
+- A sample is loud if, on either channel, it's further from silence than a thirtieth of the
+  recording's loudest. Sample N is at N divided by the rate. A word covers its start, but not its end.
+- Loud samples that no word covers form one stretch if they're under 0.1 seconds apart, with no word
+  between. It's listed if its first and last are at least 0.3 seconds apart, with both times rounded
+  down to the millisecond.
+- The player's time is rounded down to the second, and has hours once it reaches one, as in 1:00:07.
+- Moving to the very end stops the film, as playing to there does. But a drag that touches the end
+  and comes back goes on playing. Keys pressed with Ctrl, Alt or Command are left to the browser.
