@@ -1,0 +1,91 @@
+import codec
+import ./wav_files { chunk, plain, riff, wav_file }
+
+fn hex(digits: Str) -> List<u8> { codec.from_hex(digits) else panic("these are hex digits") }
+
+fn extended(header: [u8]) -> List<u8> {
+  guid = concat([header[..2], hex("000000001000800000aa00389b71")])
+  concat([hex("feff"), header[2..], hex("1600"), header[14..], hex("00000000"), guid])
+}
+
+test "every format is read whole, with either header and among other chunks" (
+  format: Format,
+  values: List<u8>,
+  other: List<u8>,
+) {
+  // With its bytes under 64, a float is finite.
+  data = values.flat_map(value => List.filled(format.sample_bytes(), value % 64))
+  header = plain(format.encoding.tag, format.channels, format.rate, format.encoding.bits)
+  needed = [chunk("fmt ", each(header, header + [0, 0], extended(header))), chunk("data", data)]
+  first = each(0, 1)
+  note = chunk("note", other)
+  expect read(riff(concat([note, needed[first], note, needed[1 - first], note])))
+    == Recording { format, data }
+}
+
+test "a length is rounded up to the millisecond" {
+  (samples, length) = each((0, 0), (1, 1), (441, 10), (442, 11))
+  expect read(wav_file(plain(rate: 44_100), List.filled(samples, u8(9)))).length() == length
+}
+
+test "any other format is refused" {
+  (header, problem) = each(
+    (plain(tag: 7), Problem.compressed),
+    (extended(plain(tag: 6)), Problem.compressed),
+    (extended(plain())[..39] + [0], Problem.compressed),
+    (plain(bits: 12), Problem.bad_bits(12)),
+    (plain(tag: 3, bits: 16), Problem.bad_bits(16)),
+    (plain(tag: 3, bits: 64), Problem.bad_bits(64)),
+    (plain(channels: 0), Problem.bad_channels(0)),
+    (plain(channels: 3), Problem.bad_channels(3)),
+    (plain(rate: 7999), Problem.bad_rate(7999)),
+    (plain(rate: 192_001), Problem.bad_rate(192_001)),
+    (copy plain()[..15], Problem.bad_format),
+    (copy extended(plain())[..39], Problem.bad_format),
+    (plain()[..14] + [16, 0], Problem.bad_format),
+  )
+  expect problem_with(wav_file(header, [])) == problem
+}
+
+fn problem_with(file: [u8]) -> Problem? {
+  _ = read(file) catch problem { return problem }
+  none
+}
+
+test "a file that's cut short anywhere is refused" {
+  file = riff(concat([chunk("fmt ", plain()), chunk("data", "abcd"), chunk("note", "ab")]))
+  for size in 4..file.size { expect problem_with(file[..size]) == :cut_short }
+  expect problem_with(riff(file[12..46])) == :cut_short
+  expect problem_with(wav_file(plain(channels: 2), "abc")) == :cut_short
+}
+
+test "a file that isn't a WAV, or lacks a part of one, is refused" {
+  expect problem_with(each("", "ID3 and so on", "RIFF....AVI ", "RF64....WAVE")) == :not_wav
+  expect problem_with(riff(chunk("data", "ab"))) == :missing_chunk("fmt")
+  expect problem_with(riff(chunk("fmt ", plain()))) == :missing_chunk("data")
+}
+
+test "a float has to be finite" {
+  value = hex(each("0000807f", "000080ff", "0000c07f"))
+  expect problem_with(wav_file(plain(tag: 3, bits: 32), hex("00000040") + value)) == :not_finite
+}
+
+test "a file with more sound than its header gives is refused" {
+  file = wav_file(plain(), "ab")
+  expect problem_with(file + file) == :repeated_chunk("RIFF")
+  expect problem_with(riff(file[12..] + chunk("data", "cd"))) == :repeated_chunk("data")
+  expect problem_with(file + hex("00000000000000008182")) == :stray_bytes
+}
+
+test "the last padding may be missing, and zeros or a tag may follow" {
+  file = riff(chunk("fmt ", plain()) + chunk("data", "abc")[..11])
+  ending = each("", "\u{0}\u{0}\u{0}", "\u{0}TAGa title", "\u{0}ID3\u{4}")
+  expect read(concat([file, ending])).data == "abc".bytes
+}
+
+test "a damaged file is refused, or gives bytes that were in it" (changes: List<(u8, u8)>) {
+  var file = wav_file(extended(plain(bits: 16)), "abcdefgh")
+  for (at, byte) in changes { file[at % file.size] = byte }
+  recording = read(file) catch _ { return }
+  expect file.contains(recording.data)
+}

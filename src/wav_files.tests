@@ -1,0 +1,25 @@
+// Builds WAV files for tests.
+
+pub fn chunk(name: Str, contents: [u8]) -> List<u8> {
+  concat([name, u32(contents.size).le_bytes(), contents, List.filled(contents.size % 2, u8(0))])
+}
+
+pub fn riff(chunks: [u8]) -> List<u8> {
+  concat(["RIFF", u32(chunks.size + 4).le_bytes(), "WAVE", chunks])
+}
+
+// The contents of a plain 'fmt' chunk.
+pub fn plain(tag: Int = 1, channels: Int = 1, rate: Int = 8000, bits: Int = 8) -> List<u8> {
+  var fields = List<u8>()
+  fields.put_le16(u16(tag))
+  fields.put_le16(u16(channels))
+  fields.put_le32(u32(rate))
+  fields.put_le32(u32(rate * channels * bits / 8))
+  fields.put_le16(u16(channels * bits / 8))
+  fields.put_le16(u16(bits))
+  fields
+}
+
+pub fn wav_file(header: [u8], data: [u8]) -> List<u8> {
+  riff(chunk("fmt ", header) + chunk("data", data))
+}
