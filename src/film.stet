@@ -9,7 +9,7 @@ import ./lip_rules {
 import ./lips
 import ./script { Face }
 import ./sounds { Shape }
-import ./timing { Fps, closing_pause, hold_frames }
+import ./timing { Fps, Millis, closing_pause, hold_frames }
 
 pub data Pose { mouth: Shape, eyes: Eyes, brows: Brows, gaze: Gaze }
 
@@ -20,26 +20,28 @@ pub data Film { fps: Fps, seconds: Size, actors: List<Actor> }
 
 pub fn Film.frames(self) -> Size { @seconds * @fps }
 
-// This is the first whole second that's at least half a second after every word.
-spec fn has_length(faces: [Face], seconds: Int) -> Bool {
+// This is the first whole second that's at least half a second after every word, and not before
+// `at_least`.
+spec fn has_length(faces: [Face], at_least: Int, seconds: Int) -> Bool {
   (every face in faces {
     every word in face.words { word.end + 500 <= seconds * 1000 }
   })
-    and (seconds == 1 or any face in faces {
+    and at_least <= seconds * 1000
+    and (seconds == 1 or at_least > (seconds - 1) * 1000 or any face in faces {
       any word in face.words { word.end + 500 > (seconds - 1) * 1000 }
     })
 }
 
 // The film is a whole number of seconds long, so that a player needn't round its length.
-fn length_in_seconds(faces: [Face]) -> Size {
-  claim has_length(faces, result)
+fn length_in_seconds(faces: [Face], at_least: Millis) -> Size {
+  claim has_length(faces, at_least, result)
 
   var end = 0
   for face in faces {
     for word in face.words { end = max(end, word.end) }
   }
 
-  (end + closing_pause).ceil_div(1000)
+  max(end + closing_pause, at_least).ceil_div(1000)
 }
 
 spec fn is_in_sync(actor: Actor, fps: Fps, frames: Int) -> Bool {
@@ -57,16 +59,17 @@ spec fn is_in_sync(actor: Actor, fps: Fps, frames: Int) -> Bool {
     }
 }
 
-pub fn make(faces: [Face], fps: Fps) -> Film {
+// `at_least` is the length of the recording, if there is one.
+pub fn make(faces: [Face], fps: Fps, at_least: Millis = 0) -> Film {
   claim result.fps == fps and result.actors.size == faces.size
   claim every place, actor in result.actors {
     actor.face == faces[place] and is_in_sync(actor, fps, result.seconds * fps)
   }
 
-  claim has_length(faces, result.seconds)
+  claim has_length(faces, at_least, result.seconds)
   claim listeners_watch(faces, result.actors, fps, result.seconds * fps)
 
-  seconds = length_in_seconds(faces)
+  seconds = length_in_seconds(faces, at_least)
   frames = seconds * fps
   focus = glances.focus(faces, fps, frames)
   var actors = List<Actor>()

@@ -4,11 +4,13 @@ import io
 import system
 import ./chart
 import ./film { Film }
+import ./hearing
 import ./listing
 import ./picture
-import ./script
+import ./script { Face }
 import ./sheet
-import ./timing { Fps }
+import ./timing { Fps, write_seconds }
+import ./wav { Recording }
 
 // Turns timed dialogue into talking cartoon faces.
 data Options { command: Command }
@@ -19,14 +21,16 @@ type Command =
   | chart                                     // print an SVG of the mouth shapes and their sounds
 
 data Animate {
-  svg: cli.FileOrDash?,    // where to write the animated SVG
-  sheet: cli.FileOrDash?,  // where to write the CSV sheet
-  fps: Fps = 24,           // frames in each second
-  no_captions: Bool,       // leave the speech balloons out of the SVG
+  svg: cli.FileOrDash?,        // where to write the animated SVG
+  sheet: cli.FileOrDash?,      // where to write the CSV sheet
+  recording: cli.FileOrDash?,  // a WAV of the voices, for the SVG to play
+  fps: Fps = 24,               // frames in each second
+  no_captions: Bool,           // leave the speech balloons out of the SVG
 } where svg is not none or sheet is not none, "give --svg, --sheet or both"
 
 data Sounds {
-  fps: Fps = 24,  // frames in each second
+  recording: cli.FileOrDash?,  // a WAV of the voices, to check the times against
+  fps: Fps = 24,               // frames in each second
 }
 
 Options is cli.Cli { command as "COMMAND" }
@@ -34,29 +38,59 @@ Options is cli.Cli { command as "COMMAND" }
 // Each case holds the message for the user.
 type Failure = bad_script(Text) | bad_file(Text) | not_written(Text)
 
-fn read_film(file: cli.FileOrDash, fps: Fps) -> Film {
+fn read_script(file: cli.FileOrDash) -> List<Face> {
   bytes = io.reader_or_stdin(file.path()).read_all() catch e { fail Failure.bad_file("{e}") }
   text = bytes.utf8() else fail Failure.bad_script("the script has to be saved as UTF-8 text")
-  faces = script.read(text) catch e {
+  script.read(text) catch e {
     fail match e {
       script.Mistake(mistake) =>
         Failure.bad_script("line {mistake.line}: {mistake.problem.message()}")
       script.NoWords(_) => Failure.bad_script("the script has no words")
     }
   }
+}
 
-  film.make(faces, fps)
+fn bad_wav(problem: wav.Problem) -> Failure {
+  :bad_file("can't use the recording as a WAV: {problem.message()}")
+}
+
+fn read_recording(option: cli.FileOrDash?, script_file: cli.FileOrDash) -> Recording? {
+  file = try option
+  if file.path() is none and script_file.path() is none {
+    fail Failure.bad_file("the script and the recording can't both be standard input")
+  }
+
+  bytes = io.reader_or_stdin(file.path()).read_all(wav.max_file_bytes) catch e {
+    fail if e.reason is :too_large { bad_wav(:too_large) } else { Failure.bad_file("{e}") }
+  }
+
+  wav.read(bytes) catch problem { fail bad_wav(problem) }
+}
+
+fn read_film(file: cli.FileOrDash, fps: Fps, recording: Recording?) -> Film {
+  faces = read_script(file)
+  length = recording?.length() else return film.make(faces, fps)
+  if hearing.first_late_line(faces, length) is some(line) {
+    fail Failure.bad_script(
+      "line {line}: this word ends after the recording, which is {write_seconds(length)} seconds long"
+    )
+  }
+
+  film.make(faces, fps, at_least: length)
 }
 
 // A dash may stand for a file too, since the shell can redirect it.
 fn output_path(file: cli.FileOrDash) -> Path { file.path() else "/dev/stdout" }
 
 // Only a regular file can be overwritten. A terminal may be both read and written.
-fn would_overwrite(output: cli.FileOrDash, input: cli.FileOrDash) -> Bool {
-  path: Path = input.path() else "/dev/stdin"
-  (io.stat(path)?.kind == :file and io.is_same_file(path, output_path(output))) catch e {
+fn refuse_overwriting(output: Path, input: cli.FileOrDash?, name: Str) {
+  file = input else return
+  path: Path = file.path() else "/dev/stdin"
+  is_one_file = (io.stat(path)?.kind == :file and io.is_same_file(path, output)) catch e {
     fail Failure.bad_file("{e}")
   }
+
+  if is_one_file { fail Failure.bad_file("that would overwrite the {name}") }
 }
 
 // Prints if there's no path.
@@ -77,13 +111,14 @@ fn refuse_shared_output(options: Animate) {
 
 fn animate(file: cli.FileOrDash, options: Animate) {
   for output in [options.svg, options.sheet] {
-    if output is some(named) and would_overwrite(named, file) {
-      fail Failure.bad_file("that would overwrite the script")
-    }
+    named = output else continue
+    refuse_overwriting(output_path(named), file, "script")
+    refuse_overwriting(output_path(named), options.recording, "recording")
   }
 
   refuse_shared_output(options)
-  made = read_film(file, options.fps)
+  recording = read_recording(options.recording, file)
+  made = read_film(file, options.fps, recording)
   if options.svg is some(svg) {
     write(svg.path(), add => add(picture.draw(made, has_captions: not options.no_captions)))
   }
@@ -94,7 +129,9 @@ fn animate(file: cli.FileOrDash, options: Animate) {
 }
 
 fn list_sounds(file: cli.FileOrDash, options: Sounds) {
-  lines = listing.lines(read_film(file, options.fps))
+  refuse_overwriting("/dev/stdout", options.recording, "recording")
+  recording = read_recording(options.recording, file)
+  lines = listing.lines(read_film(file, options.fps, recording))
   write(none, add => for line in lines { add("{line}\n") })
 }
 

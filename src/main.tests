@@ -1,6 +1,7 @@
 // These tests run the real main on a simulated machine.
 import unicode
-import server/scenarios { CommandResult, read_file, run_command }
+import server/scenarios { CommandResult, read_file, read_file_bytes, run_command, write_file }
+import ./wav_files { plain, wav_file }
 
 const talk = "0 0.5 Mia: me\n0.5 1 Ben: oh\n"
 
@@ -207,5 +208,100 @@ test "a name's spaces and a word's unseen characters are listed so that they rea
   with_tool(() => {
     expect run_command("sounds -", input: "0 1 {written} = M").stdout
       == "0.000 1.000 {listed} = M\n"
+  })
+}
+
+const puppies = "0 0.2 Mia: puppy\n0.2 0.4 puppy\n0.4 0.6 I\n"
+
+// This lasts 2.016 seconds. Its loudest sample is 90 from silence, so 4 is loud and 3 isn't.
+fn voices() -> List<u8> {
+  runs = [
+    (90, 1600),
+    (3, 1600),
+    (2, 1600),
+    (4, 2401),
+    (2, 799),
+    (90, 1600),
+    (2, 2400),
+    (90, 800),
+    (2, 400),
+    (90, 2928),
+  ]
+  wav_file(plain(), runs.flat_map(((level, count)) => List.filled(count, u8(128 - level))))
+}
+
+fn with_recording(scene: fn()) {
+  with_tool(() => {
+    write_file("r.wav", voices())
+    scene()
+  })
+}
+
+test "the sheet goes on until the recording has ended" with scenarios {
+  with_recording(() => {
+    command = "animate - --sheet - --fps 4 --recording r.wav"
+    expect run_command(command, input: "0 0.5 Mia: me\n").stdout == """
+      frame,seconds,face,mouth,eyes,brows,gaze,word
+      0,0.000,Mia,closed,open,raised,ahead,me
+      1,0.250,Mia,wide,open,raised,ahead,me
+      2,0.500,Mia,rest,open,raised,ahead,
+      3,0.750,Mia,rest,open,level,ahead,
+      4,1.000,Mia,rest,open,level,ahead,
+      5,1.250,Mia,rest,open,level,ahead,
+      6,1.500,Mia,rest,open,level,ahead,
+      7,1.750,Mia,rest,open,level,ahead,
+      8,2.000,Mia,rest,shut,level,ahead,
+      9,2.250,Mia,rest,open,level,ahead,
+      10,2.500,Mia,rest,open,level,ahead,
+      11,2.750,Mia,rest,open,level,ahead,
+
+      """
+  })
+}
+
+test "the first line that outlasts the recording is a mistake, and nothing is written"
+    with scenarios {
+  input = each(
+    "0 0.2 Mia: Hi\n1.5 2.017 Ben: there\n2.5 3 Mia: Ben\n",
+    "0 2.016 Mia: Hi\n5 6 Ben: there\n2.5 3 Mia: Ben\n",
+  )
+  command = each("animate - --svg out --sheet -", "sounds -")
+  with_recording(() => {
+    expect run_command("{command} --recording r.wav", input: input)
+      == refusal(1, "line 2: this word ends after the recording, which is 2.016 seconds long")
+    expect read_file("out") is none
+  })
+}
+
+test "a bad recording exits with 2, and nothing is written" with scenarios {
+  (input, reason) = each(
+    (concat(["ID3 and then some compressed sound"]), "it doesn't begin with RIFF and WAVE"),
+    (copy voices()[..9000], "it's cut short"),
+  )
+  command = each("animate talk --svg out --sheet -", "sounds talk")
+  with_tool(() => {
+    expect run_command("{command} --recording -", input: input)
+      == refusal(2, "can't use the recording as a WAV: {reason}")
+    expect run_command("{command} --recording x") == refusal(2, "\"x\": no such file or folder")
+    expect read_file("out") is none
+  })
+}
+
+test "the recording may be standard input, unless the script is too" with scenarios {
+  command = each("animate --svg -", "sounds")
+  with_recording(() => {
+    piped = run_command("{command} talk --recording -", input: voices())
+    expect piped.exit_code == 0 and piped == run_command("{command} talk --recording r.wav")
+    expect run_command("{command} - --recording -", input: voices())
+      == refusal(2, "the script and the recording can't both be standard input")
+  })
+}
+
+test "the recording is never overwritten" with scenarios {
+  outputs = each("--svg r.wav", "--svg out --sheet ./r.wav")
+  with_recording(() => {
+    expect run_command("animate - {outputs} --recording r.wav", input: puppies)
+      == refusal(2, "that would overwrite the recording")
+    expect read_file_bytes("r.wav") == voices() and read_file("out") is none
   })
 }

@@ -33,3 +33,19 @@ test "the sheet has each face's pose and word once on every frame" (talk: Talk, 
       == "{pose.mouth} {pose.eyes} {pose.brows} {pose.gaze} {word?.text else ""}"
   }
 }
+
+test "a recording changes no pose, and adds frames in which the faces only blink" (
+  talk: Talk,
+  fps: timing.Fps,
+  length: u16,
+) {
+  faces = script.read(script_of(talk))
+  silent = film.make(faces, fps)
+  longer = film.make(faces, fps, at_least: length)
+  for place, actor in longer.actors {
+    expect actor.poses[..silent.frames()] == silent.actors[place].poses
+    added = actor.poses[silent.frames()..]
+    expect added.all(pose => pose.mouth == :rest and pose.brows == :level and pose.gaze == :ahead)
+    expect added.size < 6 * fps or added.last_items(6 * fps).any(pose => pose.eyes == :shut)
+  }
+}

@@ -3,6 +3,7 @@
 import itertools
 import os
 import subprocess
+import wave
 from pathlib import Path
 
 SCRIPT = "0 0.5 Mia: me\n"
@@ -16,10 +17,14 @@ os.symlink("same", "symbolic")
 os.link("same", "hard")
 
 
-def animate(*arguments, stdin="same", stdout="same"):
+def run(*arguments, stdin="same", stdout="same"):
     with open(stdin) as source, open(stdout, "a") as sink:
-        command = [os.environ["PROGRAM"], "animate", *arguments]
+        command = [os.environ["PROGRAM"], *arguments]
         return subprocess.run(command, stdin=source, stdout=sink, stderr=subprocess.PIPE).returncode
+
+
+def animate(*arguments, **streams):
+    return run("animate", *arguments, **streams)
 
 
 def check_refused(*arguments):
@@ -41,3 +46,15 @@ for script, output in itertools.product(INPUTS, ("out", "-", "/dev/stdout")):
 
 # A device, such as a terminal, may be both the input and the output. This one has no words.
 assert animate("-", "--sheet", "-", stdin=os.devnull, stdout=os.devnull) == 1
+
+# The recording is as safe as the script, and `sounds` won't print into it.
+with wave.open("same", "wb") as sound:
+    sound.setparams((1, 2, 8000, 0, "NONE", ""))
+    sound.writeframes(bytes(16000))
+recorded = Path("same").read_bytes()
+commands = [("animate", option, output) for option in ("--svg", "--sheet") for output in OUTPUTS]
+for recording in INPUTS:
+    for command in commands + [("sounds",)]:
+        assert run(*command, "talk", "--recording", recording) == 2, (command, recording)
+        assert all(Path(name).read_bytes() == recorded for name in NAMES), (command, recording)
+    assert animate("talk", "--svg", "-", "--recording", recording, stdout="out") == 0, recording
