@@ -2,6 +2,7 @@
 // can be corrected and pasted back.
 import unicode
 import ./film { Film }
+import ./hearing { Loudness }
 import ./lips
 import ./sounds
 import ./timing { write_seconds }
@@ -13,7 +14,8 @@ fn listed_name(name: Str) -> Text {
   " {spaced}".replace(" # ", " #\u{a0}").trim_start()
 }
 
-pub fn lines(shown: Film) -> List<Text> {
+// With a recording, it also remarks on times that don't fit that.
+pub fn lines(shown: Film, loudness: Loudness?) -> List<Text> {
   var listed = List<(Int, Text)>()
   for actor in shown.actors {
     drops = lips.dropped_sounds(actor.face, actor.poses.map(pose => pose.mouth), shown.fps)
@@ -24,7 +26,11 @@ pub fn lines(shown: Film) -> List<Text> {
       // With a space on each side, a # would start a comment.
       equals = if word.text == "#" { "=" } else { " =" }
       line += "{name}: {word.text}{equals} {sounds.write(word.sounds)}"
-      if not drops[at].is_empty() { line += "  # drops {sounds.write(drops[at])}" }
+
+      var remarks = List<Text>()
+      if not drops[at].is_empty() { remarks.push("drops {sounds.write(drops[at])}") }
+      if loudness is some(measured) and not measured.is_heard(word) { remarks.push("not heard") }
+      if not remarks.is_empty() { line += "  # {remarks.join("; ")}" }
       listed.push((word.line, line))
     }
   }

@@ -131,7 +131,9 @@ fn animate(file: cli.FileOrDash, options: Animate) {
 fn list_sounds(file: cli.FileOrDash, options: Sounds) {
   refuse_overwriting("/dev/stdout", options.recording, "recording")
   recording = read_recording(options.recording, file)
-  lines = listing.lines(read_film(file, options.fps, recording))
+  made = read_film(file, options.fps, recording)
+  loudness = if recording is some(voices) { hearing.measure(voices) } else { none }
+  lines = listing.lines(made, loudness)
   write(none, add => for line in lines { add("{line}\n") })
 }
 

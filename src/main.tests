@@ -1,7 +1,7 @@
 // These tests run the real main on a simulated machine.
 import unicode
 import server/scenarios { CommandResult, read_file, read_file_bytes, run_command, write_file }
-import ./wav_files { plain, wav_file }
+import ./wav_files { chunk, plain, riff, wav_file }
 
 const talk = "0 0.5 Mia: me\n0.5 1 Ben: oh\n"
 
@@ -303,5 +303,33 @@ test "the recording is never overwritten" with scenarios {
     expect run_command("animate - {outputs} --recording r.wav", input: puppies)
       == refusal(2, "that would overwrite the recording")
     expect read_file_bytes("r.wav") == voices() and read_file("out") is none
+  })
+}
+
+test "a word is heard on either channel" with scenarios {
+  var data = List.filled(256, u8(0))
+  data[130..132].copy_from("@@")  // This is the right channel at 0.004 seconds.
+  header = chunk("fmt ", plain(channels: 2, bits: 16))
+  input = riff(concat([header, chunk("note", "odd"), chunk("data", data)]))
+  with_tool(() => {
+    write_file("s.txt", "0 0.004 Mia: a\n0.004 0.008 Ben: a\n")
+    expect run_command("sounds s.txt --recording -", input: input).stdout == """
+      0.000 0.004 Mia: a = AH  # drops AH; not heard
+      0.004 0.008 Ben: a = AH  # drops AH
+
+      """
+  })
+}
+
+test "the list remarks on times that don't fit the recording, and still reads back" with scenarios {
+  with_recording(() => {
+    listed = run_command("sounds - --recording r.wav", input: puppies)
+    expect listed.exit_code == 0 and listed.stdout == """
+      0.000 0.200 Mia: puppy = P AH P IY  # drops IY
+      0.200 0.400 Mia: puppy = P AH P IY  # drops IY; not heard
+      0.400 0.600 Mia: I = AY  # not heard
+
+      """
+    expect script.read(listed.stdout) == script.read(puppies)
   })
 }

@@ -163,3 +163,28 @@ pub fn read(take file: List<u8>) -> Recording {
 fn float_at(data: [u8], at: Size) -> F32 {
   F32.from_bits(data.le32(at) else panic("a recording has only whole samples"))
 }
+
+// How far the value that starts at this byte is from silence. An F64 holds every one exactly.
+fn Recording.level_at(self, at: Size) -> F64 {
+  match @format.encoding {
+    :unsigned8 => F64(Int(@data[at]) - 128).abs()
+    :signed16 => F64(signed(@data[at..at + 2])).abs()
+    :signed24 => F64(signed(@data[at..at + 3])).abs()
+    :signed32 => F64(signed(@data[at..at + 4])).abs()
+    :float32 => F64(float_at(@data, at)).abs()
+  }
+}
+
+// The last byte is the highest, and has the sign.
+fn signed(bytes: [u8]) -> Int {
+  var value = Int(i8.wrap(bytes[bytes.size - 1]))
+  for at in reverse 0..bytes.size - 1 { value = value * 256 + bytes[at] }
+  value
+}
+
+// How far this sample is from silence, on the channel where it's furthest.
+pub fn Recording.level(self, sample: Size) -> F64 {
+  at = sample * @format.sample_bytes()
+  if @format.channels == 1 { return @level_at(at) }
+  max(@level_at(at), @level_at(at + @format.encoding.bits / 8))
+}

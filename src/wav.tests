@@ -89,3 +89,21 @@ test "a damaged file is refused, or gives bytes that were in it" (changes: List<
   recording = read(file) catch _ { return }
   expect file.contains(recording.data)
 }
+
+test "a level is the distance from silence, on the channel where that's furthest" {
+  (header, data, levels) = each(
+    (plain(bits: 8), "80 7f ff 00", [0.0, 1.0, 127.0, 128.0]),
+    (plain(bits: 16), "8000 ffff ff7f 0080", [128.0, 1.0, 32767.0, 32768.0]),
+    (plain(bits: 24), "008000 ffffff ffff7f 000080", [32768.0, 1.0, 8388607.0, 8388608.0]),
+    (
+      plain(bits: 32),
+      "01020000 ffffffff ffffff7f 00000080",
+      [513.0, 1.0, 2147483647.0, 2147483648.0],
+    ),
+    (plain(tag: 3, bits: 32), "00000080 0000003f 000080bf 00004040", [0.0, 0.5, 1.0, 3.0]),
+    (plain(channels: 2), "8080 8381 817d 7b85", [0.0, 3.0, 3.0, 5.0]),
+    (plain(channels: 2, bits: 16), "00000000 0300ffff 0100fdff 00000001", [0.0, 3.0, 3.0, 256.0]),
+  )
+  recording = read(wav_file(header, hex(data.replace(" ", ""))))
+  for sample, level in levels { expect recording.level(sample) == level }
+}
