@@ -29,6 +29,8 @@ pub fn measure(recording: Recording) -> Loudness {
   Loudness { recording, loudest }
 }
 
+pub fn Loudness.rate(self) -> wav.Rate { @recording.format.rate }
+
 fn Loudness.is_loud(self, sample: Size) -> Bool { @recording.level(sample) * 30.0 > @loudest }
 
 // A word covers its start, but not its end. Times are compared exactly.
@@ -51,4 +53,34 @@ pub fn Loudness.is_heard(self, word: Word) -> Bool {
   }
 
   false
+}
+
+// The first and last samples of some sound.
+pub data Stretch { first: Size, last: Size }
+
+// Joins the loud samples that are under a tenth of a second apart.
+fn Loudness.stretches_in(self, from: Size, to: Size) -> List<Stretch> {
+  var found = List<Stretch>()
+  for sample in from..to {
+    if not @is_loud(sample) { continue }
+    if found.last() is some(latest) and (sample - latest.last) * 10 < @rate() {
+      found[found.size - 1].last = sample
+    } else {
+      found.push(Stretch { first: sample, last: sample })
+    }
+  }
+
+  found
+}
+
+// Returns each stretch of 0.3 seconds or more that no word covers, in order.
+pub fn Loudness.unscripted(self, words: [Word]) -> List<Stretch> {
+  var found = List<Stretch>(), from: Size = 0
+  for word in words.sorted_by(word => word.start) {
+    found.append(@stretches_in(from, samples_before(word.start, @recording)))
+    from = max(from, samples_before(word.end, @recording))
+  }
+
+  found.append(@stretches_in(from, @recording.sample_count()))
+  found.filter(stretch => (stretch.last - stretch.first) * 10 >= 3 * @rate())
 }

@@ -14,8 +14,7 @@ fn listed_name(name: Str) -> Text {
   " {spaced}".replace(" # ", " #\u{a0}").trim_start()
 }
 
-// With a recording, it also remarks on times that don't fit that.
-pub fn lines(shown: Film, loudness: Loudness?) -> List<Text> {
+fn word_lines(shown: Film, loudness: Loudness?) -> List<Text> {
   var listed = List<(Int, Text)>()
   for actor in shown.actors {
     drops = lips.dropped_sounds(actor.face, actor.poses.map(pose => pose.mouth), shown.fps)
@@ -36,4 +35,19 @@ pub fn lines(shown: Film, loudness: Loudness?) -> List<Text> {
   }
 
   listed.sorted_by(((number, _)) => number).map(((_, line)) => line)
+}
+
+fn stretch_lines(shown: Film, loudness: Loudness) -> List<Text> {
+  loudness.unscripted(shown.actors.flat_map(actor => actor.face.words)).map(stretch => {
+    times =
+      [stretch.first, stretch.last].map(sample => write_seconds(sample * 1000 / loudness.rate()))
+    "# {times.join(" ")} heard, but no word"
+  })
+}
+
+// Given a recording's loudness, this also remarks on the times that don't fit it.
+pub fn lines(shown: Film, loudness: Loudness?) -> List<Text> {
+  var listed = word_lines(shown, loudness)
+  if loudness is some(measured) { listed.append(stretch_lines(shown, measured)) }
+  listed
 }

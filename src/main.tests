@@ -328,8 +328,23 @@ test "the list remarks on times that don't fit the recording, and still reads ba
       0.000 0.200 Mia: puppy = P AH P IY  # drops IY
       0.200 0.400 Mia: puppy = P AH P IY  # drops IY; not heard
       0.400 0.600 Mia: I = AY  # not heard
+      # 0.600 0.900 heard, but no word
+      # 1.500 2.015 heard, but no word
 
       """
     expect script.read(listed.stdout) == script.read(puppies)
+  })
+}
+
+test "any face's word cuts short a stretch of sound that has no word" with scenarios {
+  with_recording(() => {
+    input = "0 0.2 Mia: Hi\n1.9 2.016 oh\n0.7 0.79 Ben: a\n"
+    expect run_command("sounds - --recording r.wav", input: input).stdout == """
+      0.000 0.200 Mia: Hi = HH AY
+      1.900 2.016 Mia: oh = OW
+      0.700 0.790 Ben: a = AH
+      # 1.500 1.899 heard, but no word
+
+      """
   })
 }

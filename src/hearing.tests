@@ -1,0 +1,74 @@
+import random
+
+// An 8-bit recording that's silent but for these samples, each with its level.
+fn clicks(rate: wav.Rate, count: Size, levels: [(Int, Int)]) -> Recording {
+  var data = List.filled(count, u8(128))
+  for (sample, level) in levels { data[sample] = u8(128 + level) }
+  Recording { format: wav.Format { encoding: :unsigned8, channels: 1, rate }, data }
+}
+
+fn word_at(start: Millis, end: Millis) -> Word {
+  Word { text: "a", start, end, sounds: [:ah], line: 1 }
+}
+
+test "nothing is heard in a silent recording" {
+  recording = clicks(8000, 8000, [])
+  loudness = measure(recording)
+  expect not loudness.is_heard(word_at(0, 100)) and loudness.unscripted([word_at(0, 100)]) == []
+}
+
+test "a stretch is broken by a tenth of a second, or by a word in its quiet" {
+  joined = clicks(8000, 2401, [0, 799, 1598, 2397, 2400].map(sample => (sample, 1)))
+  expect measure(joined).unscripted([]) == [Stretch { first: 0, last: 2400 }]
+  expect measure(joined).unscripted([word_at(50, 51)]) == []
+
+  apart = clicks(8000, 2401, [0, 800, 1598, 2397, 2400].map(sample => (sample, 1)))
+  brief = clicks(8000, 2401, [1, 799, 1598, 2397, 2400].map(sample => (sample, 1)))
+  expect measure(apart).unscripted([]) == [] and measure(brief).unscripted([]) == []
+}
+
+test "a word in the last millisecond may have no sample" {
+  recording = clicks(11_025, 12, [(11, 9)])
+  expect recording.length() == 2 and not measure(recording).is_heard(word_at(1, 2))
+}
+
+// This follows the ticket's words, one loud sample at a time.
+fn plain_stretches(loud: [Int], words: [Word], rate: Int) -> List<Stretch> {
+  left = loud.filter(at => not words.any(word => word.start <= at * 1000 / rate < word.end))
+  var groups = List<List<Int>>()
+  for index, at in left {
+    joins = index > 0
+      and (at - left[index - 1]) * 1000 < 100 * rate
+      and not words.any(word => left[index - 1] * 1000 < word.start * rate < at * 1000)
+    if joins { groups[groups.size - 1].push(at) } else { groups.push([at]) }
+  }
+
+  groups
+    .map(group => Stretch { first: group[0], last: group[group.size - 1] })
+    .filter(stretch => (stretch.last - stretch.first) * 1000 >= 300 * rate)
+}
+
+test "what's heard matches a plain model, for words that overlap in any order" (seed: u32) {
+  rate = each(8000, 11_025)
+  var rng = random.new(seed), levels = List<(Int, Int)>(), at = rng.below(20)
+  while at < 3 * rate {
+    levels.push((at, [90, -90, 4, -4, 50, 50, 50, 3][rng.below(8)]))
+    at += [1, 1 + rng.below(500), rate / 20, rate / 10 - 2 + rng.below(4)][rng.below(4)]
+  }
+
+  words = List.filled_by(rng.below(6), _ => {
+    start = levels[rng.below(levels.size)].0 * 1000 / rate + rng.below(2)
+    word_at(start, start + [1, 50, 100, 700][rng.below(4)])
+  })
+
+  loud = levels
+    .filter(((_, level)) => levels.all(((_, other)) => level.abs() * 30 > other.abs()))
+    .map(((sample, _)) => sample)
+  recording = clicks(rate, 4 * rate, levels)
+  loudness = measure(recording)
+  expect loudness.unscripted(words) == plain_stretches(loud, words, rate)
+  for word in words {
+    expect loudness.is_heard(word)
+      == loud.any(sample => word.start <= sample * 1000 / rate < word.end)
+  }
+}
