@@ -7,6 +7,7 @@ import ./film { Film }
 import ./hearing
 import ./listing
 import ./picture
+import ./player
 import ./script { Face }
 import ./sheet
 import ./timing { Fps, write_seconds }
@@ -120,7 +121,10 @@ fn animate(file: cli.FileOrDash, options: Animate) {
   recording = read_recording(options.recording, file)
   made = read_film(file, options.fps, recording)
   if options.svg is some(svg) {
-    write(svg.path(), add => add(picture.draw(made, has_captions: not options.no_captions)))
+    drawn = picture.draw(made, has_captions: not options.no_captions)
+    write(svg.path(), add => {
+      if recording is some(voices) { player.write(drawn, voices, add) } else { add(drawn) }
+    })
   }
 
   // Two names for one new file can only be recognized once it exists.

@@ -188,3 +188,21 @@ pub fn Recording.level(self, sample: Size) -> F64 {
   if @format.channels == 1 { return @level_at(at) }
   max(@level_at(at), @level_at(at + @format.encoding.bits / 8))
 }
+
+// With this before them, the samples make a WAV of the plainest kind, for a browser to play.
+pub fn Recording.header(self) -> List<u8> {
+  concat([
+    "RIFF",
+    u32(36 + @data.size).le_bytes(),
+    "WAVEfmt ",
+    u32(16).le_bytes(),
+    @format.encoding.tag.le_bytes(),
+    u16(@format.channels).le_bytes(),
+    u32(@format.rate).le_bytes(),
+    u32(@format.rate * @format.sample_bytes()).le_bytes(),
+    u16(@format.sample_bytes()).le_bytes(),
+    u16(@format.encoding.bits).le_bytes(),
+    "data",
+    u32(@data.size).le_bytes(),
+  ])
+}
