@@ -121,9 +121,10 @@ fn animate(file: cli.FileOrDash, options: Animate) {
   recording = read_recording(options.recording, file)
   made = read_film(file, options.fps, recording)
   if options.svg is some(svg) {
-    drawn = picture.draw(made, has_captions: not options.no_captions)
+    drawn =
+      picture.draw(made, has_captions: not options.no_captions, has_controls: recording is not none)
     write(svg.path(), add => {
-      if recording is some(voices) { player.write(drawn, voices, add) } else { add(drawn) }
+      if recording is some(voices) { player.write(drawn, made, voices, add) } else { add(drawn) }
     })
   }
 

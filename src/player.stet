@@ -1,6 +1,9 @@
 // What an SVG needs in order to play a recording.
 import codec
+import ./film { Film }
 import ./wav { Recording }
+
+const program: [u8] = embed "player.js"
 
 // XML parsers limit the text in one element, so the sound goes in pieces. Base64 needs no padding
 // after a multiple of three bytes.
@@ -10,13 +13,16 @@ fn sound_piece(bytes: [u8]) -> Text {
   "<metadata class=\"sound\">{codec.base64(bytes)}</metadata>\n"
 }
 
-// Writes `svg` with the sound at its end, a piece at a time.
-pub fn write<E>(svg: Str, recording: Recording, add: fn([u8]) fails E) {
+// Writes the film's picture, `svg`, with the sound and the script that plays them at its end.
+pub fn write<E>(svg: Str, shown: Film, recording: Recording, add: fn([u8]) fails E) {
   add(svg.strip_suffix("</svg>\n") else panic("a picture ends with its closing tag"))
 
   header = recording.header()
   opening = recording.data.first_items(piece_bytes - header.size)
   add(sound_piece(header + opening))
   for piece in recording.data[opening.size..].chunks(piece_bytes) { add(sound_piece(piece)) }
-  add("</svg>\n")
+
+  add("<script><![CDATA[\n")
+  add(program)
+  add("\nstartPlayer({shown.fps}, {shown.seconds})\n]]></script>\n</svg>\n")
 }

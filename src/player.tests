@@ -1,8 +1,10 @@
 import ./wav_files
+import ./script
 
 fn held_sound(recording: Recording) -> List<u8> {
   var svg = List<u8>()
-  write("<svg></svg>\n", recording, bytes => svg.extend(bytes))
+  shown = film.make(script.read("0 1 Mia: hi"), 24)
+  write("<svg></svg>\n", shown, recording, bytes => svg.extend(bytes))
   var encoded = ""
   for at, part in svg.utf8_lossy().split_text(`<metadata class="sound">`).list() {
     if at > 0 { encoded += part.cut('<').0 }

@@ -1,0 +1,68 @@
+#!/usr/bin/env python3
+"""Plays films with sound in Chromium, and compares what's painted with the sheet."""
+import struct
+
+from devtools import Browser
+from screening import Film, chatter, write_wav
+
+# Gives the latest value that the browser has played on each channel.
+LISTEN = """
+const context = new AudioContext()
+const splitter = context.createMediaElementSource(audio).connect(context.createChannelSplitter(2))
+const ears = [0, 1].map(channel => splitter.connect(context.createAnalyser(), channel))
+const hears = (...values) => values.every((value, channel) => {
+  const played = new Float32Array(1)
+  ears[channel].getFloatTimeDomainData(played)
+  return Math.abs(played[0] - value) < 0.01
+})
+"""
+
+
+def check_playing(browser):
+    write_wav(bytes([128]) * 16001)
+    film = Film(browser, chatter(0, 2))
+    film.check_paused_at(0)
+
+    browser.click(film.point("button"))
+    film.watch(until=0.4)
+    browser.press(" ")
+    assert film.look()["paused"]
+    browser.press(" ", autoRepeat=True)
+    assert film.look()["paused"]
+
+    browser.press(" ")
+    assert film.look()["time"] >= 0.4
+    film.watch(until=3)
+    film.check_stops_at_end()
+
+    browser.press(" ")
+    assert film.look()["time"] < 2
+    film.watch(until=0.2)
+    browser.click(film.point("button"))
+    assert film.look()["paused"]
+
+
+def check_encodings(browser):
+    """Each recording stays at a half on the left, and at minus a quarter on any right."""
+    for tag, bits, rate, sample in (
+        (1, 8, 8000, bytes([192])),
+        (1, 16, 11025, struct.pack("<hh", 2**14, -2**13)),
+        (1, 24, 96000, bytes.fromhex("000040 0000e0")),
+        (1, 32, 48000, struct.pack("<ii", 2**30, -2**29)),
+        (3, 32, 192000, struct.pack("<ff", 0.5, -0.25)),
+    ):
+        channels = len(sample) * 8 // bits
+        write_wav(sample * (3 * rate + 1), rate, channels, bits, tag)
+        Film(browser, chatter(0, 1))
+        browser.click((1, 1))  # A page may only make sound once it has been touched.
+        browser.evaluate(LISTEN)
+        browser.press(" ")
+        browser.wait_until(f"hears(...{[0.5, -0.25][:channels]})")
+        browser.evaluate("audio.currentTime = 2.9")
+        browser.wait_until("audio.currentTime > 3.5")
+        assert browser.evaluate("hears(0, 0)"), bits
+
+
+with Browser() as chromium:
+    check_playing(chromium)
+    check_encodings(chromium)
