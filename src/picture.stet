@@ -96,7 +96,12 @@ pub fn draw(shown: Film, has_captions: Bool, has_controls: Bool) -> Text {
   timeline = Timeline { seconds: shown.seconds, loops: not has_controls }
   actors =
     List.filled_by(shown.actors.size, place => draw_actor(shown, place, timeline, has_captions))
-  panel: Html = if has_controls { controls.draw(width, top: height) } else { "" }
+  panel: Html = if has_controls {
+    controls.draw(width, top: height, seconds: shown.seconds)
+  } else {
+    ""
+  }
+
   full_height = if has_controls { height + controls.height(width) } else { height }
   svg: Html = """
     <svg xmlns="http://www.w3.org/2000/svg" viewBox="0 0 {width} {full_height}"

@@ -3,6 +3,7 @@
 "use strict"
 
 const HEADER_BYTES = 44
+const STEP_SECONDS = 2
 
 function decode(base64) {
   const text = atob(base64)
@@ -44,11 +45,22 @@ function projector(svg) {
   }
 }
 
+function clock(seconds) {
+  const twoDigits = number => String(number % 60).padStart(2, "0")
+  const minutes = Math.floor(seconds / 60)
+  const start = minutes < 60 ? minutes : `${Math.floor(minutes / 60)}:${twoDigits(minutes)}`
+  return `${start}:${twoDigits(seconds)}`
+}
+
 function startPlayer(fps, seconds) {
   const svg = document.currentScript.ownerSVGElement
   const control = name => svg.querySelector(`.controls .${name}`)
   const showFrame = projector(svg)
   const audio = svg.appendChild(new Audio(URL.createObjectURL(soundtrack(svg, seconds))))
+  const barLength = control("track").width.baseVal.value
+
+  // While the bar is held, this says whether the film should be playing.
+  let drag = null
 
   function draw() {
     // A browser may round the time down by a microsecond, and so into the frame before.
@@ -56,6 +68,9 @@ function startPlayer(fps, seconds) {
     showFrame(Math.min(Math.floor(time * fps), seconds * fps - 1))
     control("play").setAttribute("display", audio.paused ? "inline" : "none")
     control("pause").setAttribute("display", audio.paused ? "none" : "inline")
+    control("time").textContent = clock(Math.floor(time))
+    control("played").setAttribute("width", barLength * time / seconds)
+    control("knob").setAttribute("cx", barLength * time / seconds)
   }
 
   function keepDrawing() {
@@ -75,14 +90,43 @@ function startPlayer(fps, seconds) {
     } else {
       audio.pause()
     }
+    if (drag) drag.isPlaying = !audio.paused
     draw()
   }
+
+  function moveTo(time) {
+    audio.currentTime = Math.max(0, Math.min(time, seconds))
+    if (time >= seconds) audio.pause()
+    else if (drag?.isPlaying) play()
+    draw()
+  }
+
+  function followPointer(event) {
+    const { left, width } = control("track").getBoundingClientRect()
+    moveTo(seconds * (event.clientX - left) / width)
+  }
+
+  // Otherwise a drag would select text, or scroll a touch screen.
+  svg.style.cssText = "-webkit-user-select: none; user-select: none; touch-action: pinch-zoom"
+  const bar = control("bar")
+  bar.addEventListener("pointerdown", event => {
+    if (event.button !== 0) return
+    bar.setPointerCapture(event.pointerId)
+    drag = { isPlaying: !audio.paused }
+    followPointer(event)
+  })
+  bar.addEventListener("pointermove", event => { if (drag) followPointer(event) })
+  for (const type of ["pointerup", "pointercancel"]) addEventListener(type, () => { drag = null })
 
   control("button").addEventListener("click", playOrPause)
   addEventListener("keydown", event => {
     if (event.ctrlKey || event.altKey || event.metaKey) return
     if (event.key === " ") {
       if (!event.repeat) playOrPause()
+    } else if (event.key === "ArrowLeft") {
+      moveTo(audio.currentTime - STEP_SECONDS)
+    } else if (event.key === "ArrowRight") {
+      moveTo(audio.currentTime + STEP_SECONDS)
     } else {
       return
     }

@@ -18,6 +18,8 @@ const box = name => document.querySelector(`.${name}`).getBoundingClientRect().t
 const look = () => ({
   time: audio.currentTime,
   paused: audio.paused,
+  clock: document.querySelector(".clock").textContent,
+  knob: (box("knob").x + box("knob").width / 2 - box("track").x) / box("track").width,
   icons: ["play", "pause"].filter(name => box(name).width > 0),
   poses: Array.from(document.querySelectorAll(".face"), face => [
     cell(shift(face, "mouth")),
@@ -91,7 +93,8 @@ class Film:
     def check_paused_at(self, time):
         for _ in range(5):
             seen = self.look()
-            assert seen["paused"] and seen["time"] == time, (seen, time)
+            assert seen["paused"] and round(seen["time"], 3) == time, (seen, time)
+            assert abs(seen["knob"] - time / self.seconds) < 0.001, seen
 
     def check_stops_at_end(self):
         self.browser.wait_until("audio.paused")
