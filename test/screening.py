@@ -28,6 +28,11 @@ const look = () => ({
     ["left", "ahead", "right"][Math.sign(shift(face, "gaze").x) + 1],
   ].join()),
 })
+async function posesAt(time) {
+  audio.currentTime = time
+  await new Promise(resolve => audio.addEventListener("seeked", resolve, { once: true }))
+  return (await nextPainting()).poses
+}
 async function nextPainting() {
   const asked = audio.currentTime
   await new Promise(requestAnimationFrame)
@@ -95,6 +100,11 @@ class Film:
             seen = self.look()
             assert seen["paused"] and round(seen["time"], 3) == time, (seen, time)
             assert abs(seen["knob"] - time / self.seconds) < 0.001, seen
+
+    def check_frames(self, frames):
+        """Moves the paused sound to the exact start of each of these frames."""
+        for frame in frames:
+            assert self.browser.evaluate(f"posesAt({frame / self.fps})") == self.sheet[frame], frame
 
     def check_stops_at_end(self):
         self.browser.wait_until("audio.paused")

@@ -63,6 +63,33 @@ def check_encodings(browser):
         assert browser.evaluate("hears(0, 0)"), bits
 
 
+def check_five_minutes(browser):
+    """Each second has its own value, so what's heard says how far the sound has really come."""
+    seconds = (struct.pack("<hh", second % 16 * 2048, second // 16 * 1024) for second in range(300))
+    write_wav(b"".join(sample * 44100 for sample in seconds), 44100, channels=2, bits=16)
+    film = Film(browser, chatter(0, 299, faces=6))
+    film.check_paused_at(0)
+    browser.click((1, 1))
+    browser.evaluate(LISTEN)
+    browser.press(" ")
+    for second in (150, 17, 298):
+        browser.evaluate(f"audio.currentTime = {second}")
+        values = second % 16 / 16, second // 16 / 32
+        browser.wait_until(f"Math.floor(audio.currentTime) === {second} && hears{values}")
+        film.watch(until=second + 0.5)
+    film.check_stops_at_end()
+
+
+def check_long_film(browser):
+    write_wav(bytes([128]) * 3603 * 8000)
+    film = Film(browser, chatter(0, 2, faces=1) + chatter(3600, 3602, faces=1), fps=25)
+    film.check_frames([*range(50), *range(3600 * 25, 3602 * 25)])
+    assert film.look()["clock"] == "1:00:01 / 1:00:03"
+    assert film.box("clock")["right"] < film.box("bar")["right"]
+
+
 with Browser() as chromium:
     check_playing(chromium)
     check_encodings(chromium)
+    check_five_minutes(chromium)
+    check_long_film(chromium)
