@@ -63,8 +63,8 @@ function startPlayer(fps, seconds) {
   let drag = null
 
   function draw() {
-    // A browser may round the time down by a microsecond, and so into the frame before.
-    const time = audio.currentTime + 1e-6
+    // A browser may round the time down by a few microseconds, and so into the frame before.
+    const time = audio.currentTime + 5e-6
     showFrame(Math.min(Math.floor(time * fps), seconds * fps - 1))
     control("play").setAttribute("display", audio.paused ? "inline" : "none")
     control("pause").setAttribute("display", audio.paused ? "none" : "inline")

@@ -73,8 +73,8 @@ class Film:
         assert browser.evaluate("audio.duration") == self.seconds
 
     def frame_at(self, time):
-        """Chromium may report a time as a microsecond less than it was given."""
-        return min((round(time * 10**6) + 1) * self.fps // 10**6, len(self.sheet) - 1)
+        """Chromium may report a time as a few microseconds less than it was given."""
+        return min((round(time * 10**6) + 5) * self.fps // 10**6, len(self.sheet) - 1)
 
     def look(self):
         """Checks what's about to be painted against the sheet, and returns it."""

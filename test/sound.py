@@ -80,6 +80,13 @@ def check_five_minutes(browser):
     film.check_stops_at_end()
 
 
+def check_frame_starts(browser):
+    """Chromium reports the start of frame 193 as nearly two microseconds earlier."""
+    write_wav(bytes([128]) * 9 * 8000)
+    film = Film(browser, chatter(0, 9))
+    film.check_frames(at for at in range(1, 9 * 24) if film.sheet[at] != film.sheet[at - 1])
+
+
 def check_long_film(browser):
     write_wav(bytes([128]) * 3603 * 8000)
     film = Film(browser, chatter(0, 2, faces=1) + chatter(3600, 3602, faces=1), fps=25)
@@ -92,4 +99,5 @@ with Browser() as chromium:
     check_playing(chromium)
     check_encodings(chromium)
     check_five_minutes(chromium)
+    check_frame_starts(chromium)
     check_long_film(chromium)
