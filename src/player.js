@@ -68,6 +68,11 @@ function startPlayer(fps, seconds) {
     showFrame(Math.min(Math.floor(time * fps), seconds * fps - 1))
     control("play").setAttribute("display", audio.paused ? "inline" : "none")
     control("pause").setAttribute("display", audio.paused ? "none" : "inline")
+    if (audio.error) {
+      control("clock").textContent = "Can't play"
+      return
+    }
+
     control("time").textContent = clock(Math.floor(time))
     control("played").setAttribute("width", barLength * time / seconds)
     control("knob").setAttribute("cx", barLength * time / seconds)
@@ -79,8 +84,8 @@ function startPlayer(fps, seconds) {
   }
 
   function play() {
-    // A pause that comes before the sound has started is no fault.
-    audio.play().catch(error => { if (error.name !== "AbortError") throw error })
+    // A pause that comes before the sound has started is no fault, and `draw` reports a bad sound.
+    audio.play().catch(error => { if (error.name !== "AbortError" && !audio.error) throw error })
   }
 
   function playOrPause() {

@@ -95,9 +95,20 @@ def check_long_film(browser):
     assert film.box("clock")["right"] < film.box("bar")["right"]
 
 
+def check_refused_sound(browser):
+    """This is the error that Chromium gives for a sound that's too large."""
+    write_wav(bytes([128]) * 8000)
+    Film(browser, chatter(0, 1))
+    browser.evaluate("audio.src = 'data:audio/wav,'")
+    browser.wait_until("look().clock === `Can't play`")
+    browser.press(" ")
+    assert browser.evaluate("nextPainting()")["paused"]
+
+
 with Browser() as chromium:
     check_playing(chromium)
     check_encodings(chromium)
     check_five_minutes(chromium)
     check_frame_starts(chromium)
     check_long_film(chromium)
+    check_refused_sound(chromium)
