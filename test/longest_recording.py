@@ -1,0 +1,32 @@
+#!/usr/bin/env python3
+"""Runs the built program on a recording of 24 hours, and on one that's a sample longer."""
+import os
+import struct
+import subprocess
+from pathlib import Path
+
+DAY = 86400 * 8000
+
+
+def run(samples, *arguments, stdout=subprocess.PIPE):
+    # The samples are a hole in the file. In eight bits, its zeros are as loud as can be.
+    Path("day.wav").write_bytes(struct.pack(
+        "<4sI8sIHHIIHH4sI", b"RIFF", 36 + samples, b"WAVEfmt ", 16,
+        1, 1, 8000, 8000, 1, 8, b"data", samples))
+    os.truncate("day.wav", 44 + samples)
+    return subprocess.run(
+        [os.environ["PROGRAM"], *arguments, "-", "--recording", "day.wav"],
+        input="0 1 Mia: hi\n86399 86400 bye\n", stdout=stdout, stderr=subprocess.PIPE, text=True)
+
+
+assert run(DAY, "sounds").stdout.splitlines() == [
+    "0.000 1.000 Mia: hi = HH AY",
+    "86399.000 86400.000 Mia: bye = B AY",
+    "# 1.000 86398.999 heard, but no word",
+]
+
+made = run(DAY, "animate", "--svg", "-", "--sheet", "day.csv", "--fps", "2", stdout=subprocess.DEVNULL)
+assert made.returncode == 0 and len(Path("day.csv").read_text().splitlines()) == 86401 * 2 + 1
+
+refused = run(DAY + 1, "sounds")
+assert (refused.returncode, refused.stdout) == (2, "") and "24 hours" in refused.stderr
