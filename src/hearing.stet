@@ -60,6 +60,12 @@ pub data Stretch { first: Size, last: Size }
 
 // Joins the loud samples that are under a tenth of a second apart.
 fn Loudness.stretches_in(self, from: Size, to: Size) -> List<Stretch> {
+  claim every stretch in result {
+    from <= stretch.first <= stretch.last < to
+      and @is_loud(stretch.first)
+      and @is_loud(stretch.last)
+  }
+
   var found = List<Stretch>()
   for sample in from..to {
     if not @is_loud(sample) { continue }
@@ -73,10 +79,37 @@ fn Loudness.stretches_in(self, from: Size, to: Size) -> List<Stretch> {
   found
 }
 
+spec fn is_clear_of(stretch: Stretch, word: Word, rate: Int) -> Bool {
+  stretch.last * 1000 < word.start * rate or word.end * rate <= stretch.first * 1000
+}
+
 // Returns each stretch of 0.3 seconds or more that no word covers, in order.
 pub fn Loudness.unscripted(self, words: [Word]) -> List<Stretch> {
+  claim every stretch in result {
+    @is_loud(stretch.first)
+      and @is_loud(stretch.last)
+      and (stretch.last - stretch.first) * 1000 >= 300 * @rate()
+  }
+
+  // Nobody is told that they left out speech where the script has a word.
+  claim every stretch in result {
+    every word in words { is_clear_of(stretch, word, @rate()) }
+  }
+
+  in_order = words.sorted_by(word => word.start)
   var found = List<Stretch>(), from: Size = 0
-  for word in words.sorted_by(word => word.start) {
+  for at, word in in_order {
+    invariant every stretch in found { @is_loud(stretch.first) and @is_loud(stretch.last) }
+    invariant from >= @recording.sample_count()
+      or every done in 0..at { in_order[done].end * @rate() <= from * 1000 }
+    invariant every stretch in found {
+      every other in in_order { is_clear_of(stretch, other, @rate()) }
+    }
+
+    prove every later in at..in_order.size {
+      word.start * @rate() <= in_order[later].start * @rate()
+    }
+
     found.append(@stretches_in(from, samples_before(word.start, @recording)))
     from = max(from, samples_before(word.end, @recording))
   }
