@@ -100,5 +100,6 @@
   between. It's listed if its first and last are at least 0.3 seconds apart, with both times rounded
   down to the millisecond.
 - The player's time is rounded down to the second, and has hours once it reaches one, as in 1:00:07.
+- A space bar that's held down plays or pauses only once.
 - Moving to the very end stops the film, as playing to there does. But a drag that touches the end
   and comes back goes on playing. Keys pressed with Ctrl, Alt or Command are left to the browser.

@@ -7,13 +7,16 @@ face's pose on every frame.
     stet build -o faces
     ./faces animate examples/walk.txt --svg walk.svg --sheet walk.csv
     ./faces sounds examples/walk.txt --fps 12
+    ./faces animate talk.txt --recording talk.wav --svg talk.svg
     ./faces chart > chart.svg
 
-- `animate` writes the SVG, the sheet or both. Open the SVG in a web browser, where it loops.
-  `--fps` sets the frames in each second (24 by default), `--no-captions` leaves out the speech
-  balloons, and `-` in place of a file means standard input or output.
+- `animate` writes the SVG, the sheet or both. Open the SVG in a web browser, where it loops, or with
+  `--recording` waits for you to play it. `--fps` sets the frames in each second (24 by default),
+  `--no-captions` leaves out the speech balloons, and `-` in place of a file means standard input or
+  output.
 - `sounds` lists the sounds of each word, and those that were dropped for lack of frames. Its lines
-  are script lines, so you can correct one and paste it back.
+  are script lines, so you can correct one and paste it back. With `--recording` it checks your
+  times too.
 - `chart` draws the ten mouth shapes, with the name and an example of each sound.
   examples/chart.svg is a copy.
 
@@ -50,6 +53,36 @@ Three limits to watch for:
 - Without a `cast` line, a new speaker's bare "Ben:" is taken for a word. The face before says it,
   and what follows.
 
+## The recording
+
+`--recording` takes an uncompressed WAV of up to 24 hours, within that format's own limit of 4 GiB:
+mono or stereo, 8,000 to 192,000 samples a second, with 8, 16, 24 or 32-bit integers or 32-bit
+floats. It may be `-`, unless the script is too. It begins at the script's time 0, and a word that
+ends after it is a mistake in the script.
+
+**Playing.** The SVG holds every sample, so it's a third larger than the WAV, and needs no other
+file. The film and the sheet last at least as long as the recording. The button and the space bar
+play and pause. Click or drag on the bar to move, or go two seconds with the left and right arrow
+keys. The film stops on its last frame, and playing then starts it again.
+
+**Where the sound plays.** Open the SVG file itself in a web browser, with JavaScript on.
+- It won't play where it's treated as a picture: on a slide, in a document, in an `<img>` on a page,
+  or in a picture viewer, an editor or a file's preview. Those show the first frame at most, and the
+  controls do nothing. A site that you upload it to may block or remove its script, too.
+- Five minutes of 16-bit stereo at 44,100 samples a second opens in about two seconds. Chromium also
+  loaded 45 minutes of that, but not 55, so keep the WAV under about 450 MB. If the browser refuses
+  the sound, "Can't play" replaces the time. No other browser has been tried.
+
+**Checking your times.** `sounds` marks a word during which nothing is loud, and after the words it
+lists each loud stretch of 0.3 seconds or more that has no word. *Loud* is more than a thirtieth of
+the recording's loudest sample.
+
+    0.400 0.600 Mia: I = AY  # not heard
+    # 0.600 0.900 heard, but no word
+
+These remarks go by loudness alone, so music or noise misleads them. They change no pose and no exit
+code.
+
 ## The sheet
 
     frame,seconds,face,mouth,eyes,brows,gaze,word
@@ -64,7 +97,7 @@ Three limits to watch for:
 frame rate. A *hold* is a twelfth of a second, to the nearest frame, and at least one frame. An
 exact half rounds down.
 - Every face has exactly one mouth shape on every frame, and the film ends on the first whole second
-  that's at least half a second after the last word.
+  that's at least half a second after the last word, and not before the recording ends.
 - If a word's sounds include M, B or P, the lips are closed on a frame during that word. The word
   has at least as many closed frames as it has separate closures, or else all its frames are closed.
 - The lips start to close only during a word that has an M, B or P.
@@ -101,6 +134,14 @@ Failing that, if one is for the word without its ending, it has those and then t
 claims use the program's own code to split a line, read the sounds' names, decide which spellings
 are the same word, and list the endings, so those jobs are only tested.
 
+**Times and the recording.** Which samples are loud, and how these answers are printed, is only
+tested.
+- A recording's length is that of its samples, rounded up to the millisecond. A line is found to be
+  late exactly when some word ends after that, and it's the first such line.
+- A word counts as heard exactly when it covers a loud sample.
+- A stretch that's found to have no word begins and ends on loud samples at least 0.3 seconds apart,
+  and overlaps no word. That every such stretch is found, whole and in order, is only tested.
+
 ## What's only tested
 
 - Guessing sounds from spelling. English being what it is, some guesses are wrong.
@@ -111,7 +152,16 @@ are the same word, and list the endings, so those jobs are only tested.
 - That listeners look at the face that cut in, and in a silence at the one that finished last. Both
   are compared with a plain model on generated talk.
 - Blinks, brows and speech balloons.
-- The command line, and that no output overwrites the script or the other output.
+- The command line, and that no output overwrites the script, the recording or the other output.
+- That each kind of WAV is read whole, that others are refused, and that the SVG holds every sample.
+- That a recording changes no pose, and that faces only blink in the frames that it adds. This is
+  tried on generated talk.
+- The remarks of `sounds`, which are compared with a plain model on generated recordings, and that
+  a list with remarks reads back.
+- The player. test/sound.py and test/controls.py use its keys, button and bar in Chromium, and
+  compare each face's mouth, eyes, brows and gaze with the sheet, at the time that the sound has
+  reached. They listen to each kind of sample and to five minutes of stereo, and move about in a
+  film of an hour. They're skipped if there's no Chromium.
 - That each line from `sounds` reads back, which is tried on generated names and words.
 - That the sheet lists the poses, which is tried on generated talk.
 - That the SVG shows what the sheet says. test/picture.py plays every frame of two scripts at five
