@@ -15,7 +15,8 @@
 7. A face that's listening looks toward the one that's speaking.
 8. If a word has half a hold, rounded up, for each closure, and a hold between each two, I see each
    closure by itself, for at least that half hold.
-9. What `sounds` prints reads back, remarks and all, with the same speakers, times, words and sounds.
+9. What `sounds` prints reads back, remarks and all, with the same speakers, times, words and
+   sounds.
 10. Playing, paused or just moved, the picture shows the sheet's poses for the moment that the sound
     has reached, however long the film.
 11. None of my recording is cut off or overwritten.
@@ -95,7 +96,8 @@
   that are in no chunk, other than zeros or an ID3 tag at its end. So is one with a float that's
   infinite or not a number. One with no samples has a length of 0.
 - A sample is loud if, on either channel, it's further from silence than a thirtieth of the
-  recording's loudest. Sample N is at N divided by the rate. A word covers its start, but not its end.
+  recording's loudest. Sample N is at N divided by the rate. A word covers its start, but not its
+  end.
 - Loud samples that no word covers form one stretch if they're under 0.1 seconds apart, with no word
   between. It's listed if its first and last are at least 0.3 seconds apart, with both times rounded
   down to the millisecond.

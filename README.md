@@ -10,10 +10,10 @@ face's pose on every frame.
     ./faces animate talk.txt --recording talk.wav --svg talk.svg
     ./faces chart > chart.svg
 
-- `animate` writes the SVG, the sheet or both. Open the SVG in a web browser, where it loops, or with
-  `--recording` waits for you to play it. `--fps` sets the frames in each second (24 by default),
-  `--no-captions` leaves out the speech balloons, and `-` in place of a file means standard input or
-  output.
+- `animate` writes the SVG, the sheet or both. Open the SVG in a web browser, where it loops, or
+  with `--recording` waits for you to play it. `--fps` sets the frames in each second (24 by
+  default), `--no-captions` leaves out the speech balloons, and `-` in place of a file means
+  standard input or output.
 - `sounds` lists the sounds of each word, and those that were dropped for lack of frames. Its lines
   are script lines, so you can correct one and paste it back. With `--recording` it checks your
   times too.

@@ -72,8 +72,9 @@ fn read_film(file: cli.FileOrDash, fps: Fps, recording: Recording?) -> Film {
   faces = read_script(file)
   length = recording?.length() else return film.make(faces, fps)
   if hearing.first_late_line(faces, length) is some(line) {
+    seconds = write_seconds(length)
     fail Failure.bad_script(
-      "line {line}: this word ends after the recording, which is {write_seconds(length)} seconds long"
+      "line {line}: this word ends after the recording, which is {seconds} seconds long"
     )
   }
 

@@ -58,7 +58,8 @@ def check_layout(browser, faces):
     """The window is 1280 by 720."""
     film = Film(browser, chatter(0, 3, faces))
     track, knob, button, clock = map(film.box, ("track", "knob", "button", "clock"))
-    stage = browser.evaluate("document.querySelector(':root > rect').getBoundingClientRect().toJSON()")
+    stage = browser.evaluate(
+        "document.querySelector(':root > rect').getBoundingClientRect().toJSON()")
     for box in (track, knob, button, clock):
         assert stage["bottom"] <= box["top"] and box["bottom"] <= 720, box
         assert stage["left"] <= box["left"] and box["right"] <= stage["right"], box

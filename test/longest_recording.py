@@ -25,7 +25,8 @@ assert run(DAY, "sounds").stdout.splitlines() == [
     "# 1.000 86398.999 heard, but no word",
 ]
 
-made = run(DAY, "animate", "--svg", "-", "--sheet", "day.csv", "--fps", "2", stdout=subprocess.DEVNULL)
+made = run(DAY, "animate", "--svg", "-", "--sheet", "day.csv", "--fps", "2",
+           stdout=subprocess.DEVNULL)
 assert made.returncode == 0 and len(Path("day.csv").read_text().splitlines()) == 86401 * 2 + 1
 
 refused = run(DAY + 1, "sounds")
