@@ -1,8 +1,10 @@
 # Notes
 
 ## Open questions
-- Should a WAV whose header was never finished be accepted? A converter that writes to a pipe leaves
-  its sizes too large, which looks just like a file that's cut short. For now it's refused.
+- With `--follow-voice`, should the lips close for an M, B or P in a word that lies wholly in a hush?
+  The ticket says that such a word isn't mouthed, but rule 1 and SPEC.md say that the lips always
+  close, and the ticket doesn't lift that. For now they close, and the mouth rests for the word's
+  other sounds. So `sounds` says that "map" drops just AE there.
 
 ## Rules that must always hold
 1. The lips close for every M, B and P, during the word that has it.
@@ -20,6 +22,9 @@
 10. Playing, paused or just moved, the picture shows the sheet's poses for the moment that the sound
     has reached, however long the film.
 11. None of my recording is cut off or overwritten.
+12. With `--follow-voice`, a mouth doesn't go on talking through a hush that begins or ends its word.
+    There it only rests, or closes as rule 1 asks.
+13. `--follow-voice` changes only the mouths and the dropped sounds. Without it, nothing changes.
 
 ## Other rules that a user would notice
 - A frame belongs to the word that's being said at its middle.
@@ -41,7 +46,7 @@
   shape that came before, even closed or resting lips.
 - Each closure lasts at least half a hold, rounded up, whenever its word has that many frames for
   each. A shape that would flicker is replaced by the one before it, and a mouth keeps its shape
-  through a pause of under 0.3 seconds.
+  through a pause of under 0.3 seconds, unless that's beside a word that lies wholly in a hush.
 - A word with digits, signs or letters outside the English alphabet is refused until it has a
   correction, since a wrong guess could miss an M, B or P. Accents are fine.
 - Punctuation beside letters is silent, even in algebra. A guess doesn't lean toward closing the
@@ -82,16 +87,17 @@
   leaves out the stars that mark stress. A star that's alone or within a word, as in 2*3, isn't one.
 - In the sheet, a cell that a spreadsheet would run as a formula gets a ' before it, as "=" does.
 - The film ends on the first whole second that's at least half a second after the last word, and
-  not before the recording ends. A recording changes no pose. In the frames that it adds, the faces
-  rest, look ahead and go on blinking.
+  not before the recording ends. Without `--follow-voice`, a recording changes no pose. In the
+  frames that it adds, the faces rest, look ahead and go on blinking.
 - An output of `animate` that would overwrite the script, the recording or the other output is
   refused, even if it's the same file by way of `-` and the shell's `<` or `>`. `sounds` won't print
   into the recording either.
 - A recording's length is rounded up to the millisecond. Of the words that end later, the one that's
   highest in the script is named. A fault in the recording is reported before any in the script, and
   a late word after the script's other mistakes. None of these runs writes anything.
-- A WAV is cut short if it's smaller than its header or any chunk says, or ends within a sample. Its
-  chunks may come in any order, and the last may lack its padding byte.
+- A WAV is cut short if it's smaller than its header or any chunk says, or ends within a sample. That
+  includes one whose header was never finished. Its chunks may come in any order, and the last may
+  lack its padding byte.
 - So that no sound is left out unnoticed, a WAV is refused if it has two lots of samples, or bytes
   that are in no chunk, other than zeros or an ID3 tag at its end. So is one with a float that's
   infinite or not a number. One with no samples has a length of 0.
@@ -101,6 +107,10 @@
 - Loud samples that no word covers form one stretch if they're under 0.1 seconds apart, with no word
   between. It's listed if its first and last are at least 0.3 seconds apart, with both times rounded
   down to the millisecond.
+- A hush may begin or end the recording, but only the recording's own milliseconds count toward its
+  300. The last one counts even if the recording ends within it.
+- With `--follow-voice`, the rules about a mouth go by the times that a hush leaves to its word. A
+  word that lies wholly in a hush is fitted to my own times, and rests in place of each open shape.
 - The player's time is rounded down to the second, and has hours once it reaches one, as in 1:00:07.
 - A space bar that's held down plays or pauses only once.
 - Moving to the very end stops the film, as playing to there does. But a drag that touches the end
