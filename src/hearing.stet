@@ -1,4 +1,5 @@
-// Checks a script's times against its recording.
+// Checks a script's times against its recording, and finds where the voices stop.
+import ./hushes { Hush, Hushes, shortest_hush }
 import ./script { Face, Word }
 import ./timing { Millis }
 import ./wav { Recording }
@@ -43,16 +44,34 @@ fn samples_before(time: Millis, recording: Recording) -> Size {
   min((time * recording.format.rate).ceil_div(1000), recording.sample_count())
 }
 
+fn Loudness.is_loud_during(self, start: Millis, end: Millis) -> Bool {
+  for sample in samples_before(start, @recording)..samples_before(end, @recording) {
+    if @is_loud(sample) { return true }
+  }
+
+  false
+}
+
 pub fn Loudness.is_heard(self, word: Word) -> Bool {
   claim result == any sample in 0..@recording.sample_count() {
     covers(word, sample, @recording) and @is_loud(sample)
   }
 
-  for sample in samples_before(word.start, @recording)..samples_before(word.end, @recording) {
-    if @is_loud(sample) { return true }
+  @is_loud_during(word.start, word.end)
+}
+
+// Returns each whole run of quiet milliseconds that's long enough to be a hush.
+pub fn Loudness.hushes(self) -> Hushes {
+  length = @recording.length()
+  var found = List<Hush>(), start: Millis = 0
+  for time in 0..length {
+    if not @is_loud_during(time, time + 1) { continue }
+    if time - start >= shortest_hush { found.push(Hush { start, end: time }) }
+    start = time + 1
   }
 
-  false
+  if length - start >= shortest_hush { found.push(Hush { start, end: length }) }
+  found
 }
 
 // The first and last samples of some sound.

@@ -72,3 +72,42 @@ test "what's heard matches a plain model, for words that overlap in any order" (
       == loud.any(sample => word.start <= sample * 1000 / rate < word.end)
   }
 }
+
+fn hushes_in(recording: Recording) -> List<(Int, Int)> {
+  measure(recording).hushes().map(hush => (hush.start, hush.end))
+}
+
+test "a hush is 300 whole milliseconds with no loud sample" {
+  expect hushes_in(clicks(8000, 2416, [(7, 90), (2408, 90)])) == [(1, 301)]
+  expect hushes_in(clicks(8000, 2416, [(7, 90), (1000, 3), (2408, 4)])) == [(1, 301)]
+
+  // Each of these has over 0.3 seconds between its two samples, but only 299 quiet milliseconds.
+  expect hushes_in(clicks(8000, 2416, [(8, 90), (2415, 90)])) == []
+  expect hushes_in(clicks(8000, 2416, [(0, 90), (2407, 90)])) == []
+}
+
+test "a hush may begin or end the recording, whose last millisecond needn't be full" {
+  expect hushes_in(clicks(8000, 4801, [(2400, 90)])) == [(0, 300), (301, 601)]
+  expect hushes_in(clicks(8000, 4800, [(2400, 90)])) == [(0, 300)]
+  expect hushes_in(clicks(8000, 8000, [])) == [(0, 1000)]
+  expect hushes_in(clicks(8000, each(0, 2392), [])) == []
+}
+
+test "the hushes match a plain model" (seed: u32) {
+  rate = each(8000, 11_025, 44_100)
+  var rng = random.new(seed), levels = [(rng.below(rate), 90)] + List<(Int, Int)>()
+  for _ in 0..rng.below(8) {
+    gap = [rng.below(rate / 2), (299 + rng.below(3)) * rate / 1000 + rng.below(20)][rng.below(2)]
+    levels.push((levels[levels.size - 1].0 + 1 + gap, [-90, 4, 3][rng.below(3)]))
+  }
+
+  recording = clicks(rate, levels[levels.size - 1].0 + 1 + rng.below(rate / 2), levels)
+  loud = levels.filter(((_, level)) => level != 3).map(((sample, _)) => sample * 1000 / rate)
+  times = List.filled_by(recording.length(), time => time)
+  var expected = List<(Int, Int)>()
+  for run in times.chunks_by(time => loud.has(time)) {
+    if run.size >= 300 and not loud.has(run[0]) { expected.push((run[0], run[0] + run.size)) }
+  }
+
+  expect hushes_in(recording) == expected
+}
