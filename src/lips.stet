@@ -14,11 +14,14 @@ part proofs/lips
 
 const long_silence = 300  // milliseconds
 
-// Whether this word follows the one before it with no long silence between them.
+// Whether this word follows the one before it with no long silence between them. A hushed word is
+// itself part of a long silence.
 pub fn runs_on(words: [Word], at: Size) -> Bool {
   require at < words.size
 
-  at > 0 and words[at].start - words[at - 1].end < long_silence
+  at > 0
+    and words[at].start - words[at - 1].end < long_silence
+    and not (words[at - 1].is_hushed or words[at].is_hushed)
 }
 
 // A word may be too brief to have a frame of its own. If it closes the lips, it takes the frame in
@@ -53,6 +56,13 @@ fn own_frames(word: Word, taken: Set<Int>, fps: Fps) -> (Size, Size) {
   (first, end)
 }
 
+// A hushed word doesn't open the mouth. It still closes the lips, as every M, B and P has to.
+fn shapes_for(word: Word, frames: Size, hold: Size) -> List<Shape> {
+  shapes = fitting.fit(word.sounds, frames, hold)
+  if not word.is_hushed { return shapes }
+  shapes.map(shape => if shape == :closed { shape } else { Shape.rest })
+}
+
 // Gives each word its frames, and leaves the mouth resting on the others.
 fn lay_out(face: Face, fps: Fps, frames: Size) -> List<Shape> {
   require every word in face.words { word.end * fps <= frames * 1000 }
@@ -81,7 +91,7 @@ fn lay_out(face: Face, fps: Fps, frames: Size) -> List<Shape> {
       owns_what_is_left(word, face.words, taken, fps)
     }
 
-    shapes = fitting.fit(word.sounds, end - first, hold)
+    shapes = shapes_for(word, end - first, hold)
     spec before = track
     track[first..end].copy_from(shapes)
     proof after_word(before, track, face, at, fps, hold)

@@ -143,3 +143,33 @@ test "a quick word opens the lips at 30 frames a second" {
   expect drawn("0 0.2 Mia: maybe", 30) == "MuuMEE........................"
   expect drawn("0.5 0.58 Mia: I", 30) == "...............AA............."
 }
+
+// Returns the first face, with each word that's in brackets hushed.
+fn with_hushed(text: Str) -> Face {
+  words = script.read(text)[0].words
+  Face { name: "", words: words.map(word => Word { ..word, is_hushed: word.text.has('[') }) }
+}
+
+fn drawn_hushed(text: Str, fps: Fps) -> Text {
+  mouths(with_hushed(text), fps, fps).map(shape => letter(shape)).join("")
+}
+
+test "the mouth rests during a hushed word, and in the short pauses beside it" {
+  expect drawn_hushed("0 0.2 Mia: ah\n0.4 0.6 [see]\n0.8 1 ee", 10) == "AA......EE"
+}
+
+test "a hushed word still closes the lips, once for each closure" {
+  expect drawn_hushed("0.2 0.7 Mia: [map]\n0.9 1 ee", 10) == "..M...M..E"
+  expect drawn_hushed("0 0.25 Mia: [mummy]", 12) == "M.M........."
+}
+
+test "a hushed word that's shorter than a frame still closes the lips, on just one frame" {
+  expect drawn_hushed("0 0.2 Mia: ah\n0.41 0.42 [up]\n0.7 0.9 ee", 10) == "AA..M..EE."
+  expect drawn_hushed("0 0.28 Mia: ah\n0.28 0.29 [up]", 10) == "AAM......."
+}
+
+test "a hushed word drops every sound but M, B and P" {
+  face = with_hushed("0 0.4 Mia: [hello]\n0.4 0.9 [clapped]\n0.9 0.91 [me]")
+  expect dropped_sounds(face, mouths(face, 24, 24), 24).map(said => sounds.write(said))
+    == ["HH EH L OW", "K L AE T", "IY"]
+}

@@ -6,8 +6,14 @@ import ./timing { Millis }
 
 part script_rules
 
-pub data Word { text: Text, start: Millis, end: Millis, sounds: List<Sound>, line: Int }
-  where start < end and not sounds.is_empty()
+pub data Word {
+  text: Text,
+  start: Millis,
+  end: Millis,
+  sounds: List<Sound>,
+  line: Int,
+  is_hushed: Bool = false,  // It lies wholly in a hush. Only the mouth's copy of a word says so.
+} where start < end and not sounds.is_empty()
 
 // A face says its words in order, one at a time.
 pub data Face { name: Text, words: List<Word> }
