@@ -2,6 +2,7 @@
 import ./expression { Brows, Eyes }
 import ./glance_rules { all_look_toward, is_anyone_speaking, listeners_watch }
 import ./glances { Gaze }
+import ./hushes { Hushes, follow }
 import ./lip_rules {
   closes_during, closes_enough, closes_only_for_closures, holds_through_pauses, is_steady,
   rests_in_silence, shows_word,
@@ -13,8 +14,9 @@ import ./timing { Fps, Millis, closing_pause, hold_frames }
 
 pub data Pose { mouth: Shape, eyes: Eyes, brows: Brows, gaze: Gaze }
 
-// A face, and its pose on each frame.
-pub data Actor { face: Face, poses: List<Pose> }
+// A face, and its pose on each frame. Its mouth goes by the words in `mouthed`, and all else by the
+// script's own.
+pub data Actor { face: Face, mouthed: Face, poses: List<Pose> }
 
 pub data Film { fps: Fps, seconds: Size, actors: List<Actor> }
 
@@ -59,8 +61,8 @@ spec fn is_in_sync(actor: Actor, fps: Fps, frames: Int) -> Bool {
     }
 }
 
-// `at_least` is the length of the recording, if there is one.
-pub fn make(faces: [Face], fps: Fps, at_least: Millis = 0) -> Film {
+// `at_least` is the length of the recording, if there is one. The mouths stop for `hushes`.
+pub fn make(faces: [Face], fps: Fps, at_least: Millis = 0, hushes: Hushes = []) -> Film {
   claim result.fps == fps and result.actors.size == faces.size
   claim every place, actor in result.actors {
     actor.face == faces[place] and is_in_sync(actor, fps, result.seconds * fps)
@@ -76,7 +78,8 @@ pub fn make(faces: [Face], fps: Fps, at_least: Millis = 0) -> Film {
   for place, face in faces {
     invariant actors.size == place
 
-    mouths = lips.mouths(face, fps, frames)
+    mouthed = follow(face, hushes)
+    mouths = lips.mouths(mouthed, fps, frames)
     eyes = expression.blinks(place, fps, frames)
     brows = expression.brows(face.words, fps, frames)
     poses = List.filled_by(frames, at => Pose {
@@ -87,7 +90,7 @@ pub fn make(faces: [Face], fps: Fps, at_least: Millis = 0) -> Film {
     })
 
     prove poses.map(pose => pose.mouth) == mouths
-    actors.push(Actor { face, poses })
+    actors.push(Actor { face, mouthed, poses })
   }
 
   prove every frame, current in focus {

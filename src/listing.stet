@@ -17,7 +17,7 @@ fn listed_name(name: Str) -> Text {
 fn word_lines(shown: Film, loudness: Loudness?) -> List<Text> {
   var listed = List<(Int, Text)>()
   for actor in shown.actors {
-    drops = lips.dropped_sounds(actor.face, actor.poses.map(pose => pose.mouth), shown.fps)
+    drops = lips.dropped_sounds(actor.mouthed, actor.poses.map(pose => pose.mouth), shown.fps)
     name = listed_name(actor.face.name)
     for at, word in actor.face.words {
       var line = "{write_seconds(word.start)} {write_seconds(word.end)} "

@@ -1,0 +1,113 @@
+import random
+import ./hushes { Hush }
+import ./script { Word }
+
+const vocabulary: List<Text> = ["maybe", "five", "who?", "hello", "up", "mummy", "*I*"]
+
+// Times often fall on or beside a multiple of 100, so that words and hushes share their edges.
+fn time_after(time: Int, edit rng: random.Rng) -> Int {
+  near_an_edge = (time / 100 + 1 + rng.below(4)) * 100 + rng.below(3) - 1
+  max([time + 1 + rng.below(20), time + 1 + rng.below(900), near_an_edge][rng.below(3)], time + 1)
+}
+
+fn any_talk(edit rng: random.Rng) -> List<Face> {
+  var text = ""
+  for name in ["Mia", "Ben"] {
+    var end = 0
+    for _ in 0..=rng.below(10) {
+      start = if rng.below(3) == 0 { time_after(end, edit rng) } else { end }
+      end = time_after(start, edit rng)
+      word = vocabulary[rng.below(vocabulary.size)]
+      text += "{timing.write_seconds(start)} {timing.write_seconds(end)} {name}: {word}\n"
+    }
+  }
+
+  script.read(text)
+}
+
+fn any_hushes(edit rng: random.Rng) -> Hushes {
+  var found = List<Hush>(), start = rng.below(2) * rng.below(500)
+  for _ in 0..rng.below(8) {
+    end = time_after(start + 299, edit rng)
+    found.push(Hush { start, end })
+    start = time_after(end, edit rng)
+  }
+
+  found
+}
+
+fn mouths_of(actor: Actor) -> List<Shape> { actor.poses.map(pose => pose.mouth) }
+
+fn has_closure(word: Word) -> Bool { word.sounds.any(sound => sound is :m | :b | :p) }
+
+// This follows the ticket's words: it types the times that are left, and omits a word with none.
+fn retyped(face: Face, hushes: [Hush]) -> Face {
+  var words = List<Word>()
+  for word in face.words {
+    if hushes.any(hush => hush.start <= word.start and word.end <= hush.end) { continue }
+    var start = word.start, end = word.end
+    for hush in hushes {
+      if hush.start <= word.start < hush.end { start = hush.end }
+      if hush.start <= word.end - 1 < hush.end { end = hush.start }
+    }
+
+    words.push(Word { ..word, start, end })
+  }
+
+  Face { name: face.name, words }
+}
+
+test "a mouth moves as if what the hushes leave had been typed, but for a hushed M, B or P" (
+  seed: u32,
+  fps: Fps,
+) {
+  var rng = random.new(seed)
+  faces = any_talk(edit rng)
+  hushes = any_hushes(edit rng)
+  for face in faces {
+    left = retyped(face, hushes)
+    words = face.words.filter(word => {
+      not has_closure(word) or left.words.any(kept => kept.line == word.line)
+    })
+
+    shown = make([Face { ..face, words }], fps, hushes: hushes)
+    expect mouths_of(shown.actors[0]) == lips.mouths(left, fps, shown.frames())
+  }
+}
+
+test "no mouth talks through a hush that begins or ends its word, and no closure is lost" (
+  seed: u32,
+  fps: Fps,
+) {
+  var rng = random.new(seed)
+  faces = any_talk(edit rng)
+  hushes = any_hushes(edit rng)
+  for actor in make(faces, fps, hushes.last()?.end else 0, hushes).actors {
+    track = mouths_of(actor)
+    closing = actor.face.words.filter(has_closure)
+    for word in closing {
+      expect track[word.start * fps / 1000..(word.end * fps).ceil_div(1000)].has(:closed)
+    }
+
+    for hush in hushes {
+      if actor.face.words.any(word => word.start < hush.start and hush.end < word.end) { continue }
+      may_close = closing.any(word => hush.start <= word.start and word.end <= hush.end)
+      for frame in (hush.start * fps).ceil_div(1000)..hush.end * fps / 1000 {
+        expect track[frame] == :rest or may_close and track[frame] == :closed
+      }
+    }
+  }
+}
+
+test "hushes change only the mouths" (seed: u32, fps: Fps) {
+  var rng = random.new(seed)
+  faces = any_talk(edit rng)
+  plain = make(faces, fps)
+  followed = make(faces, fps, hushes: any_hushes(edit rng))
+  expect followed.seconds == plain.seconds
+  for place, actor in followed.actors {
+    expect actor.face == faces[place] and plain.actors[place].mouthed == faces[place]
+    expect actor.poses.map(pose => Pose { ..pose, mouth: :rest })
+      == plain.actors[place].poses.map(pose => Pose { ..pose, mouth: :rest })
+  }
+}
