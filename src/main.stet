@@ -3,8 +3,9 @@ import cli
 import io
 import system
 import ./chart
-import ./film { Film }
+import ./film
 import ./hearing
+import ./hushes { Hushes }
 import ./listing
 import ./picture
 import ./player
@@ -25,14 +26,18 @@ data Animate {
   svg: cli.FileOrDash?,        // where to write the animated SVG
   sheet: cli.FileOrDash?,      // where to write the CSV sheet
   recording: cli.FileOrDash?,  // a WAV of the voices, for the SVG to play
+  follow_voice: Bool,          // stop the mouths when the recording's voices stop
   fps: Fps = 24,               // frames in each second
   no_captions: Bool,           // leave the speech balloons out of the SVG
-} where svg is not none or sheet is not none, "give --svg, --sheet or both"
+}
+  where recording is not none or not follow_voice, "--follow-voice needs --recording",
+    svg is not none or sheet is not none, "give --svg, --sheet or both"
 
 data Sounds {
   recording: cli.FileOrDash?,  // a WAV of the voices, to check the times against
+  follow_voice: Bool,          // list what's dropped if the mouths stop when the voices do
   fps: Fps = 24,               // frames in each second
-}
+} where recording is not none or not follow_voice, "--follow-voice needs --recording"
 
 Options is cli.Cli { command as "COMMAND" }
 
@@ -68,9 +73,9 @@ fn read_recording(option: cli.FileOrDash?, script_file: cli.FileOrDash) -> Recor
   wav.read(bytes) catch problem { fail bad_wav(problem) }
 }
 
-fn read_film(file: cli.FileOrDash, fps: Fps, recording: Recording?) -> Film {
+fn read_faces(file: cli.FileOrDash, recording: Recording?) -> List<Face> {
   faces = read_script(file)
-  length = recording?.length() else return film.make(faces, fps)
+  length = recording?.length() else return faces
   if hearing.first_late_line(faces, length) is some(line) {
     seconds = write_seconds(length)
     fail Failure.bad_script(
@@ -78,7 +83,7 @@ fn read_film(file: cli.FileOrDash, fps: Fps, recording: Recording?) -> Film {
     )
   }
 
-  film.make(faces, fps, at_least: length)
+  faces
 }
 
 // A dash may stand for a file too, since the shell can redirect it.
@@ -120,7 +125,14 @@ fn animate(file: cli.FileOrDash, options: Animate) {
 
   refuse_shared_output(options)
   recording = read_recording(options.recording, file)
-  made = read_film(file, options.fps, recording)
+  faces = read_faces(file, recording)
+  hushes: Hushes = if options.follow_voice and recording is some(voices) {
+    hearing.measure(voices).hushes()
+  } else {
+    []
+  }
+
+  made = film.make(faces, options.fps, recording?.length() else 0, hushes)
   if options.svg is some(svg) {
     drawn =
       picture.draw(made, has_captions: not options.no_captions, has_controls: recording is not none)
@@ -137,8 +149,15 @@ fn animate(file: cli.FileOrDash, options: Animate) {
 fn list_sounds(file: cli.FileOrDash, options: Sounds) {
   refuse_overwriting("/dev/stdout", options.recording, "recording")
   recording = read_recording(options.recording, file)
-  made = read_film(file, options.fps, recording)
+  faces = read_faces(file, recording)
   loudness = if recording is some(voices) { hearing.measure(voices) } else { none }
+  hushes: Hushes = if options.follow_voice and loudness is some(measured) {
+    measured.hushes()
+  } else {
+    []
+  }
+
+  made = film.make(faces, options.fps, recording?.length() else 0, hushes)
   lines = listing.lines(made, loudness)
   write(none, add => for line in lines { add("{line}\n") })
 }

@@ -348,3 +348,126 @@ test "any face's word cuts short a stretch of sound that has no word" with scena
       """
   })
 }
+
+// This lasts 2.016 seconds, with a hush from 0.4 to 1, and 299 quiet milliseconds from 1.3.
+fn with_pauses(scene: fn()) {
+  runs = [(90, 3200), (2, 4800), (90, 2400), (2, 2392), (90, 936), (2, 2400)]
+  samples = runs.flat_map(((level, count)) => List.filled(count, u8(128 - level)))
+  with_tool(() => {
+    write_file("r.wav", wav_file(plain(), samples))
+    scene()
+  })
+}
+
+// Returns each row of a sheet as its mouth, and all its other cells.
+fn sheet_rows(options: Str, input: Str) -> List<(Text, Text)> {
+  made = run_command("animate - --sheet - --recording r.wav {options}", input: input)
+  expect made.exit_code == 0
+  made.stdout.lines()[1..].map(line => {
+    cells = line.split(',').list()
+    ("{cells[3]}", "{cells[..3].join(",")},{cells[4..].join(",")}")
+  })
+}
+
+// Returns one face's mouths, up to the last that isn't resting.
+fn mouths_in(rows: [(Text, Text)], name: Str) -> Text {
+  mouths = rows.filter(row => row.1.contains(",{name},")).map(row => row.0)
+  mouths[..(mouths.find_last_where(mouth => mouth != "rest") else -1) + 1].join(" ")
+}
+
+test "with --follow-voice, a word ends when the voice does, and only the mouth changes"
+    with scenarios {
+  with_pauses(() => {
+    input = "0 1 Mia: leaf\n1 1.3 too\n"
+    typed = sheet_rows("--fps 10", input)
+    followed = sheet_rows("--fps 10 --follow-voice", input)
+    expect mouths_in(typed, "Mia")
+      == "tongue tongue wide wide wide wide wide wide bite bite teeth pucker pucker"
+    expect mouths_in(followed, "Mia")
+      == "tongue wide wide bite rest rest rest rest rest rest teeth pucker pucker"
+    expect followed.map(row => row.1) == typed.map(row => row.1)
+  })
+}
+
+test "with --follow-voice, a word starts when the voice does" with scenarios {
+  with_pauses(() => {
+    input = "0 0.5 Mia: Hi\n0.5 1.3 Ben: five\n"
+    rows = sheet_rows("--fps 10 --follow-voice", input)
+    expect mouths_in(rows, "Mia") == "ajar open open wide"
+    expect mouths_in(rows, "Ben") == "rest ".repeat(10) + "bite open bite"
+    expect rows.map(row => row.1) == sheet_rows("--fps 10", input).map(row => row.1)
+  })
+}
+
+test "a word within a hush isn't mouthed, and a hush within a word changes nothing" with scenarios {
+  with_pauses(() => {
+    input = "0.4 1 Mia: hello\n0.2 1.2 Ben: see\n"
+    rows = sheet_rows("--fps 5 --follow-voice", input)
+    expect mouths_in(rows, "Mia") == ""
+      and mouths_in(rows, "Ben") == "rest teeth teeth wide wide wide"
+    expect rows.map(row => row.1) == sheet_rows("--fps 5", input).map(row => row.1)
+  })
+}
+
+test "with --follow-voice, the list has my own times, and the sounds that this film drops"
+    with scenarios {
+  (input, expected) = each(
+    (
+      "1.2 1.599 Mia: leaf\n1.617 2.016 leaf\n",
+      """
+        1.200 1.599 Mia: leaf = L IY F
+        1.617 2.016 Mia: leaf = L IY F  # drops L F
+        # 0.000 0.399 heard, but no word
+
+        """,
+    ),
+    (
+      "0 0.4 Mia: Hi\n0.5 0.9 hello\n1.35 1.55 oh\n",
+      """
+        0.000 0.400 Mia: Hi = HH AY
+        0.500 0.900 Mia: hello = HH EH L OW  # drops HH EH L OW; not heard
+        1.350 1.550 Mia: oh = OW  # not heard
+
+        """,
+    ),
+  )
+  with_pauses(() => {
+    listed = run_command("sounds - --fps 24 --recording r.wav --follow-voice", input: input)
+    expect listed == CommandResult { stdout: expected }
+    expect script.read(listed.stdout) == script.read(input)
+  })
+}
+
+test "the lips close for an M, B or P even within a hush" with scenarios {
+  with_pauses(() => {
+    input = "0 0.4 Mia: Hi\n0.4 0.9 map\n"
+    expect mouths_in(sheet_rows("--fps 10 --follow-voice", input), "Mia")
+      == "ajar open open wide closed rest rest rest closed"
+    expect run_command("sounds - --recording r.wav --follow-voice", input: input).stdout.lines()[1]
+      == "0.400 0.900 Mia: map = M AE P  # drops AE; not heard"
+  })
+}
+
+test "a hush excuses no mistake in the script" with scenarios {
+  (input, message) = each(
+    ("0 0.8 Mia: hi\n0.6 1.2 there", "this face is still saying the word on line 1"),
+    (
+      "0 1 Mia: hi\n1.6 2.017 there",
+      "this word ends after the recording, which is 2.016 seconds long",
+    ),
+  )
+  command = each("animate - --sheet -", "sounds -")
+  with_pauses(() => {
+    expect run_command("{command} --recording r.wav --follow-voice", input: input)
+      == refusal(1, "line 2: {message}")
+  })
+}
+
+test "--follow-voice needs a recording, and nothing is written without one" with scenarios {
+  command = each("animate - --sheet -", "animate - --svg out", "animate -", "sounds -")
+  with_tool(() => {
+    expect run_command("{command} --follow-voice", input: "0 1 Mia: Hi\n")
+      == refusal(2, "--follow-voice needs --recording (see --help)")
+    expect read_file("out") is none
+  })
+}
