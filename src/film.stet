@@ -2,6 +2,7 @@
 import ./expression { Brows, Eyes }
 import ./glance_rules { all_look_toward, is_anyone_speaking, listeners_watch }
 import ./glances { Gaze }
+import ./hush_rules { follows }
 import ./hushes { Hushes, follow }
 import ./lip_rules {
   closes_during, closes_enough, closes_only_for_closures, holds_through_pauses, is_steady,
@@ -48,7 +49,7 @@ fn length_in_seconds(faces: [Face], at_least: Millis) -> Size {
 
 spec fn is_in_sync(actor: Actor, fps: Fps, frames: Int) -> Bool {
   track = actor.poses.map(pose => pose.mouth)
-  words = actor.face.words
+  words = actor.mouthed.words
   track.size == frames
     and rests_in_silence(track, words, fps)
     and holds_through_pauses(track, words, fps)
@@ -66,6 +67,10 @@ pub fn make(faces: [Face], fps: Fps, at_least: Millis = 0, hushes: Hushes = []) 
   claim result.fps == fps and result.actors.size == faces.size
   claim every place, actor in result.actors {
     actor.face == faces[place] and is_in_sync(actor, fps, result.seconds * fps)
+  }
+
+  claim every actor in result.actors {
+    follows(actor.mouthed, actor.face, hushes) and (hushes.size > 0 or actor.mouthed == actor.face)
   }
 
   claim has_length(faces, at_least, result.seconds)

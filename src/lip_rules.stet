@@ -2,7 +2,7 @@
 // frame, so these rules don't depend on how the code rounds.
 import ./fitting_rules { closures_in, shows }
 import ./script { Word }
-import ./sounds { Shape }
+import ./sounds { Shape, Sound }
 
 // Whether this frame is on screen during some of the word.
 pub spec fn touches(frame: Int, word: Word, fps: Int) -> Bool {
@@ -85,11 +85,23 @@ pub spec fn frames_left_to(word: Word, words: [Word], fps: Int) -> (Int, Int) {
 // The shape on the frame before this one. A mouth is resting before the film starts.
 pub spec fn shape_before(track: [Shape], frame: Int) -> Shape { track.get(frame - 1) else :rest }
 
+// The lips close just where they would if the sounds were shown, and otherwise rest.
+pub spec fn only_closes(shapes: [Shape], said: [Sound], hold: Int) -> Bool {
+  opaque
+  any spoken: List<Shape> {
+    shows(spoken, said, hold) and spoken.size == shapes.size and every at, shape in shapes {
+      shape == if spoken[at] == :closed { :closed } else { :rest }
+    }
+  }
+}
+
 // The word's frames show its sounds as fitting_rules.stet says. But if it has no closure, and too
-// few frames to hold even one shape, it may just keep the shape that came before.
+// few frames to hold even one shape, it may just keep the shape that came before. A hushed word
+// shows only its closures.
 pub spec fn shows_word(track: [Shape], word: Word, words: [Word], fps: Int, hold: Int) -> Bool {
   (first, end) = frames_left_to(word, words, fps)
   if not (0 <= first <= end <= track.size) { return false }
+  if word.is_hushed { return only_closes(track[first..end], word.sounds, hold) }
   shows(track[first..end], word.sounds, hold)
     or end - first < hold
       and closures_in(word.sounds) == 0
@@ -108,9 +120,11 @@ pub spec fn closes_only_for_closures(track: [Shape], words: [Word], fps: Int) ->
 }
 
 // Whether the frame is in the pause just before word number `next`, and that pause is a short one.
+// A pause beside a hushed word is part of a longer one.
 pub spec fn in_short_pause(frame: Int, words: [Word], next: Int, fps: Int) -> Bool {
   0 < next < words.size
     and words[next].start - words[next - 1].end < 300
+    and not (words[next - 1].is_hushed or words[next].is_hushed)
     and first_frame_after(words[next - 1].end, fps) <= frame
     and frame < first_frame_after(words[next].start, fps)
 }
@@ -122,5 +136,19 @@ pub spec fn holds_through_pauses(track: [Shape], words: [Word], fps: Int) -> Boo
         shape == shape_before(track, frame)
       }
     }
+  }
+}
+
+// Whether the word is a reason for this shape on this frame.
+pub spec fn calls_for(word: Word, shape: Shape, frame: Int, fps: Int) -> Bool {
+  touches(frame, word, fps)
+    and (not word.is_hushed or shape == :closed and word.sounds.any(sound => sound is :m | :b | :p))
+}
+
+pub spec fn rests_unless_called_for(track: [Shape], words: [Word], fps: Int) -> Bool {
+  every frame, shape in track {
+    shape == :rest
+      or (any word in words { calls_for(word, shape, frame, fps) })
+      or any next in 1..words.size { in_short_pause(frame, words, next, fps) }
   }
 }

@@ -4,7 +4,8 @@ import ./fitting_rules { closures_in, has_shape, shows }
 import ./lip_rules {
   closes_during, closes_enough, closes_only_for_closures, first_frame_after, frames_left_to,
   holds_through_pauses, in_long_silence, in_short_pause, is_steady, is_taken, is_within,
-  rests_in_silence, shape_before, shows_word, takes, touches,
+  rests_in_silence, shape_before, shows_word, takes, touches, only_closes, calls_for,
+  rests_unless_called_for,
 }
 import ./script { Face, Word }
 import ./sounds { Shape, Sound }
@@ -58,6 +59,9 @@ fn own_frames(word: Word, taken: Set<Int>, fps: Fps) -> (Size, Size) {
 
 // A hushed word doesn't open the mouth. It still closes the lips, as every M, B and P has to.
 fn shapes_for(word: Word, frames: Size, hold: Size) -> List<Shape> {
+  require hold >= 1
+  claim result.size == frames and is_fitted(result, word, hold)
+
   shapes = fitting.fit(word.sounds, frames, hold)
   if not word.is_hushed { return shapes }
   shapes.map(shape => if shape == :closed { shape } else { Shape.rest })
@@ -163,6 +167,7 @@ pub fn mouths(face: Face, fps: Fps, frames: Size) -> List<Shape> {
   claim every word in face.words { shows_word(result, word, face.words, fps, hold_frames(fps)) }
   claim closes_only_for_closures(result, face.words, fps)
   claim holds_through_pauses(result, face.words, fps)
+  claim rests_unless_called_for(result, face.words, fps)
 
   hold = hold_frames(fps)
   var wanted = lay_out(face, fps, frames)

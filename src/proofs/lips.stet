@@ -15,21 +15,26 @@ spec fn closes_where_taken(track: [Shape], words: [Word], fps: Int) -> Bool {
   }
 }
 
+spec fn may_show(word: Word, shape: Shape) -> Bool {
+  has_shape(word.sounds, shape) and (not word.is_hushed or shape == :closed)
+}
+
 // Each shape is there because of a word.
 spec fn has_only_words(track: [Shape], words: [Word], fps: Int) -> Bool {
   every frame, shape in track {
-    shape == :rest or shape == :closed and is_taken(frame, words, fps) or any word in words {
-      is_within(frame, word, fps) and has_shape(word.sounds, shape)
-    }
+    shape == :rest
+      or shape == :closed and is_taken(frame, words, fps)
+      or any word in words { is_within(frame, word, fps) and may_show(word, shape) }
   }
 }
 
-// What `fitting.fit` claims of its shapes.
-spec fn is_fitted(shapes: [Shape], said: [Sound], hold: Int) -> Bool {
+// What `fitting.fit` claims of its shapes, less what a hushed word leaves out.
+spec fn is_fitted(shapes: [Shape], word: Word, hold: Int) -> Bool {
   opaque
-  shows(shapes, said, hold)
+  said = word.sounds
+  (if word.is_hushed { only_closes(shapes, said, hold) } else { shows(shapes, said, hold) })
     and shapes.count(shape => shape == :closed) >= min(closures_in(said), shapes.size)
-    and (every shape in shapes { has_shape(said, shape) })
+    and (every shape in shapes { may_show(word, shape) or word.is_hushed and shape == :rest })
     and (is_steady(shapes, hold)
       or shapes.size < hold
         and closures_in(said) == 0
@@ -42,7 +47,7 @@ spec fn is_fitted(shapes: [Shape], said: [Sound], hold: Int) -> Bool {
 
 spec fn is_laid_out(track: [Shape], word: Word, words: [Word], fps: Int, hold: Int) -> Bool {
   (first, end) = frames_left_to(word, words, fps)
-  0 <= first <= end <= track.size and is_fitted(track[first..end], word.sounds, hold)
+  0 <= first <= end <= track.size and is_fitted(track[first..end], word, hold)
 }
 
 proof fn owns_what_is_left(word: Word, words: [Word], taken: Set<Int>, fps: Fps) {
@@ -70,7 +75,7 @@ proof fn after_word(before: [Shape], track: [Shape], face: Face, at: Int, fps: F
   (first, end) = frames_left_to(word, words, fps)
   words_are_in_order(face)
   prove every frame in first..end {
-    is_within(frame, word, fps) and has_shape(word.sounds, track[frame])
+    is_within(frame, word, fps) and (track[frame] == :rest or may_show(word, track[frame]))
   }
 }
 
@@ -135,11 +140,11 @@ proof fn frames_survive(
   claim rests_in_silence(track, words, fps)
   claim closes_only_for_closures(track, words, fps)
   claim holds_through_pauses(track, words, fps)
+  claim rests_unless_called_for(track, words, fps)
 
   prove every frame in 0..track.size {
-    laid[frame] == :rest or any word in words {
-      touches(frame, word, fps) and has_shape(word.sounds, laid[frame])
-    }
+    laid[frame] == :rest
+      or any word in words { touches(frame, word, fps) and may_show(word, laid[frame]) }
   } by {
     prove every word in words {
       if is_within(frame, word, fps) or takes(word, frame, fps) { touches(frame, word, fps) }
@@ -186,15 +191,20 @@ proof fn word_survives(
   hold: Int,
 ) {
   require hold >= 1, track.size == laid.size, words.has(word), word.end * fps <= track.size * 1000
-  require closes_where_taken(laid, words, fps), is_laid_out(laid, word, words, fps, hold)
+  require is_in_order(words),
+    closes_where_taken(laid, words, fps),
+    is_laid_out(laid, word, words, fps, hold)
   require is_bridged(wanted, laid, words, fps, laid.size), is_merged(track, wanted, hold)
   claim shows_word(track, word, words, fps, hold)
   claim closes_enough(track, word, fps)
   claim closes_during(track, word, fps)
 
   (first, end) = frames_left_to(word, words, fps)
-  prove every frame in first..end { laid[frame] != :rest } by {
-    prove has_shape(word.sounds, laid[first..end][frame - first])
+  prove every frame in first..end { wanted[frame] == laid[frame] } by {
+    prove is_within(frame, word, fps)
+    prove every next in 1..words.size { not in_short_pause(frame, words, next, fps) } by {
+      if in_short_pause(frame, words, next, fps) { pause_has_no_word(words, frame, next, fps) }
+    }
   }
 
   prove if is_steady(laid[first..end], hold) { track[first..end] == laid[first..end] } by {
