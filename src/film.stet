@@ -2,16 +2,18 @@
 import ./expression { Brows, Eyes }
 import ./glance_rules { all_look_toward, is_anyone_speaking, listeners_watch }
 import ./glances { Gaze }
-import ./hush_rules { follows }
-import ./hushes { Hushes, follow }
+import ./hush_rules { follows, is_trimmed, lies_in, stops_for }
+import ./hushes { Hush, Hushes, follow }
 import ./lip_rules {
   closes_during, closes_enough, closes_only_for_closures, holds_through_pauses, is_steady,
-  rests_in_silence, shows_word,
+  rests_in_silence, rests_unless_called_for, shows_word,
 }
 import ./lips
-import ./script { Face }
+import ./script { Face, Word }
 import ./sounds { Shape }
 import ./timing { Fps, Millis, closing_pause, hold_frames }
+
+part proofs/film
 
 pub data Pose { mouth: Shape, eyes: Eyes, brows: Brows, gaze: Gaze }
 
@@ -62,6 +64,13 @@ spec fn is_in_sync(actor: Actor, fps: Fps, frames: Int) -> Bool {
     }
 }
 
+// Going by the script's own times, no M, B or P is lost, and the mouth doesn't talk through a hush.
+spec fn suits_the_voice(actor: Actor, hushes: [Hush], fps: Fps) -> Bool {
+  track = actor.poses.map(pose => pose.mouth)
+  (every word in actor.face.words { closes_during(track, word, fps) })
+    and every hush in hushes { stops_for(track, actor.face.words, hush, fps) }
+}
+
 // `at_least` is the length of the recording, if there is one. The mouths stop for `hushes`.
 pub fn make(faces: [Face], fps: Fps, at_least: Millis = 0, hushes: Hushes = []) -> Film {
   claim result.fps == fps and result.actors.size == faces.size
@@ -73,6 +82,7 @@ pub fn make(faces: [Face], fps: Fps, at_least: Millis = 0, hushes: Hushes = []) 
     follows(actor.mouthed, actor.face, hushes) and (hushes.size > 0 or actor.mouthed == actor.face)
   }
 
+  claim every actor in result.actors { suits_the_voice(actor, hushes, fps) }
   claim has_length(faces, at_least, result.seconds)
   claim listeners_watch(faces, result.actors, fps, result.seconds * fps)
 
@@ -85,6 +95,11 @@ pub fn make(faces: [Face], fps: Fps, at_least: Millis = 0, hushes: Hushes = []) 
 
     mouthed = follow(face, hushes)
     mouths = lips.mouths(mouthed, fps, frames)
+    proof lips_still_close(mouths, mouthed, face, hushes, fps)
+    prove every hush in hushes { stops_for(mouths, face.words, hush, fps) } by {
+      mouth_stops(mouths, mouthed, face, hushes, hush, fps)
+    }
+
     eyes = expression.blinks(place, fps, frames)
     brows = expression.brows(face.words, fps, frames)
     poses = List.filled_by(frames, at => Pose {

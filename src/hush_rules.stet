@@ -1,6 +1,8 @@
 // What the hushes have to do to a face's words and to its mouth.
 import ./hushes { Hush }
+import ./lip_rules { touches }
 import ./script { Face, Word }
+import ./sounds { Shape }
 
 pub spec fn is_in(time: Int, hush: Hush) -> Bool { hush.start <= time < hush.end }
 
@@ -27,4 +29,20 @@ pub spec fn is_trimmed(mouthed: Word, word: Word, hushes: [Hush]) -> Bool {
 pub spec fn follows(mouthed: Face, face: Face, hushes: [Hush]) -> Bool {
   mouthed.words.size == face.words.size
     and every at, word in face.words { is_trimmed(mouthed.words[at], word, hushes) }
+}
+
+// Unless a word goes on through the hush, the mouth rests on every frame that's wholly within it.
+// It may only close, during a word that lies in the hush and has an M, B or P.
+pub spec fn stops_for(track: [Shape], words: [Word], hush: Hush, fps: Int) -> Bool {
+  (any word in words { word.start < hush.start and hush.end < word.end })
+    or every frame, shape in track {
+      if hush.start * fps <= frame * 1000 and (frame + 1) * 1000 <= hush.end * fps {
+        shape == :rest
+          or shape == :closed and any word in words {
+            lies_in(word, hush)
+              and touches(frame, word, fps)
+              and word.sounds.any(sound => sound is :m | :b | :p)
+          }
+      }
+    }
 }
