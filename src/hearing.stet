@@ -45,6 +45,10 @@ fn samples_before(time: Millis, recording: Recording) -> Size {
 }
 
 fn Loudness.is_loud_during(self, start: Millis, end: Millis) -> Bool {
+  claim result == any sample in 0..@recording.sample_count() {
+    start * @rate() <= sample * 1000 < end * @rate() and @is_loud(sample)
+  }
+
   for sample in samples_before(start, @recording)..samples_before(end, @recording) {
     if @is_loud(sample) { return true }
   }
@@ -60,17 +64,53 @@ pub fn Loudness.is_heard(self, word: Word) -> Bool {
   @is_loud_during(word.start, word.end)
 }
 
+// Whether the millisecond that begins at this time has no loud sample.
+spec fn Loudness.is_quiet(self, time: Int) -> Bool {
+  every sample in 0..@recording.sample_count() {
+    if time * @rate() <= sample * 1000 < (time + 1) * @rate() { not @is_loud(sample) }
+  }
+}
+
+spec fn Loudness.is_hush(self, start: Int, end: Int) -> Bool {
+  0 <= start
+    and start + 300 <= end <= @recording.length()
+    and (every time in start..end { @is_quiet(time) })
+    and (start == 0 or not @is_quiet(start - 1))
+    and (end == @recording.length() or not @is_quiet(end))
+}
+
 // Returns each whole run of quiet milliseconds that's long enough to be a hush.
 pub fn Loudness.hushes(self) -> Hushes {
-  length = @recording.length()
-  var found = List<Hush>(), start: Millis = 0
-  for time in 0..length {
-    if not @is_loud_during(time, time + 1) { continue }
-    if time - start >= shortest_hush { found.push(Hush { start, end: time }) }
-    start = time + 1
+  claim every hush in result { @is_hush(hush.start, hush.end) }
+  claim every start: Int {
+    every end: Int {
+      if @is_hush(start, end) {
+        any hush in result { hush.start == start and hush.end == end }
+      }
+    }
   }
 
-  if length - start >= shortest_hush { found.push(Hush { start, end: length }) }
+  length = @recording.length()
+  var found = List<Hush>(), from: Millis = 0
+  for time in 0..length {
+    invariant from <= time and (from == 0 or not @is_quiet(from - 1))
+    invariant every earlier in from..time { @is_quiet(earlier) }
+    invariant every hush in found { @is_hush(hush.start, hush.end) }
+    invariant every start: Int {
+      every end in 0..time {
+        if @is_hush(start, end) {
+          any hush in found { hush.start == start and hush.end == end }
+        }
+      }
+    }
+
+    prove @is_quiet(time) == not @is_loud_during(time, time + 1)
+    if not @is_loud_during(time, time + 1) { continue }
+    if time - from >= shortest_hush { found.push(Hush { start: from, end: time }) }
+    from = time + 1
+  }
+
+  if length - from >= shortest_hush { found.push(Hush { start: from, end: length }) }
   found
 }
 
