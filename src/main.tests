@@ -471,3 +471,18 @@ test "--follow-voice needs a recording, and nothing is written without one" with
     expect read_file("out") is none
   })
 }
+
+test "--follow-voice changes only the mouth in the picture" with scenarios {
+  with_pauses(() => {
+    command = "animate - --svg - --recording r.wav"
+    input = "0 0.7 Mia: leaf\n0.7 0.9 hello\n0.9 1.3 too\n"
+    typed = run_command(command, input: input).stdout.lines()
+    followed = run_command("{command} --follow-voice", input: input).stdout.lines()
+    expect followed.size == typed.size and followed != typed
+
+    // The mouth's shapes are listed on the line after its tag.
+    for at, line in followed {
+      expect line == typed[at] or typed[at - 1].contains(`class="mouth"`)
+    }
+  })
+}
