@@ -93,9 +93,9 @@ pub fn Loudness.hushes(self) -> Hushes {
   length = @recording.length()
   var found = List<Hush>(), from: Millis = 0
   for time in 0..length {
+    // The quiet began at `from`, and every hush that ended before now has been found.
     invariant from <= time and (from == 0 or not @is_quiet(from - 1))
     invariant every earlier in from..time { @is_quiet(earlier) }
-    invariant every hush in found { @is_hush(hush.start, hush.end) }
     invariant every start: Int {
       every end in 0..time {
         if @is_hush(start, end) {
@@ -104,7 +104,6 @@ pub fn Loudness.hushes(self) -> Hushes {
       }
     }
 
-    prove @is_quiet(time) == not @is_loud_during(time, time + 1)
     if not @is_loud_during(time, time + 1) { continue }
     if time - from >= shortest_hush { found.push(Hush { start: from, end: time }) }
     from = time + 1

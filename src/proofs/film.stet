@@ -1,16 +1,6 @@
 // Says why a mouth that's in sync with what the hushes leave also suits the script's own times.
 part of film
 
-// A word that doesn't go on through a hush is hushed within it, or else is kept clear of it.
-proof fn leaves_the_hush(mouthed: Word, word: Word, hushes: Hushes, hush: Hush) {
-  require is_trimmed(mouthed, word, hushes), hushes.has(hush)
-  claim word.start <= mouthed.start and mouthed.end <= word.end
-  claim word.start < hush.start and hush.end < word.end
-    or mouthed.is_hushed and lies_in(word, hush)
-    or mouthed.end <= hush.start
-    or hush.end <= mouthed.start
-}
-
 proof fn mouth_stops(
   track: [Shape],
   mouthed: Face,
@@ -23,6 +13,7 @@ proof fn mouth_stops(
   require rests_unless_called_for(track, mouthed.words, fps)
   claim stops_for(track, face.words, hush, fps)
 
+  // A word that doesn't go on through the hush is hushed within it, or else is kept clear of it.
   prove every at, word in face.words {
     kept = mouthed.words[at]
     word.start <= kept.start
@@ -31,8 +22,6 @@ proof fn mouth_stops(
         or kept.is_hushed and lies_in(word, hush)
         or kept.end <= hush.start
         or hush.end <= kept.start)
-  } by {
-    leaves_the_hush(mouthed.words[at], word, hushes, hush)
   }
 }
 

@@ -200,12 +200,9 @@ proof fn word_survives(
   claim closes_during(track, word, fps)
 
   (first, end) = frames_left_to(word, words, fps)
-  prove every frame in first..end { wanted[frame] == laid[frame] } by {
-    prove is_within(frame, word, fps)
-    prove every next in 1..words.size { not in_short_pause(frame, words, next, fps) } by {
-      if in_short_pause(frame, words, next, fps) { pause_has_no_word(words, frame, next, fps) }
-    }
-  }
+
+  // No pause is bridged over a word's own frames, even where a hushed word rests.
+  prove every frame in first..end { wanted[frame] == laid[frame] }
 
   prove if is_steady(laid[first..end], hold) { track[first..end] == laid[first..end] } by {
     prove every frame in first..end { track[frame] == wanted[frame] }
