@@ -8,6 +8,7 @@ face's pose on every frame.
     ./faces animate examples/walk.txt --svg walk.svg --sheet walk.csv
     ./faces sounds examples/walk.txt --fps 12
     ./faces animate talk.txt --recording talk.wav --svg talk.svg
+    ./faces animate talk.txt --recording talk.wav --follow-voice --svg talk.svg
     ./faces chart > chart.svg
 
 - `animate` writes the SVG, the sheet or both. Open the SVG in a web browser, where it loops, or
@@ -83,6 +84,24 @@ the recording's loudest sample.
 These remarks go by loudness alone, so music or noise misleads them. They change no pose and no exit
 code.
 
+**Stopping the mouths with the voices.** If you end each word where the next begins, pauses fall
+inside words. Give `--follow-voice` to `animate` or `sounds`, along with `--recording`, and the
+mouths stop for them. A *hush* is a whole run of 300 or more milliseconds with no loud sample.
+- A word that begins in a hush is mouthed from that hush's end, and one that ends in a hush is
+  mouthed until it begins. Its shapes are fitted as if you had typed those times.
+- A word that lies wholly in a hush isn't mouthed. But the lips always close for M, B and P, so they
+  still do here, and rest for the word's other sounds.
+- A hush in the middle of a word changes nothing.
+
+Everything but the mouths goes by your own times. `sounds` prints those too, with the same remarks
+about what's heard, and lists the sounds that this film drops.
+
+    0.500 0.900 Mia: hello = HH EH L OW  # drops HH EH L OW; not heard
+    0.900 1.200 Mia: map = M AE P  # drops AE; not heard
+
+This too goes by loudness alone, so background music hides a hush, and a very soft voice can pass
+for one. Nor is there a hush while any other face is heard.
+
 ## The sheet
 
     frame,seconds,face,mouth,eyes,brows,gaze,word
@@ -95,14 +114,16 @@ code.
 
 **Mouths.** These hold for the poses that the sheet and the SVG are made from, for any words and
 frame rate. A *hold* is a twelfth of a second, to the nearest frame, and at least one frame. An
-exact half rounds down.
+exact half rounds down. With `--follow-voice`, a word's times here and under **Words** are those
+that the hushes leave it, except in the film's length.
 - Every face has exactly one mouth shape on every frame, and the film ends on the first whole second
   that's at least half a second after the last word, and not before the recording ends.
 - If a word's sounds include M, B or P, the lips are closed on a frame during that word. The word
   has at least as many closed frames as it has separate closures, or else all its frames are closed.
 - The lips start to close only during a word that has an M, B or P.
 - A mouth rests on every frame that's wholly before its first word, after its last, or in a silence
-  of 0.3 seconds or more. In a shorter pause it keeps its shape, unless a closure takes the frame.
+  of 0.3 seconds or more. In a shorter pause it keeps its shape, unless a closure takes the frame,
+  or the pause is beside a word that lies wholly in a hush.
 - Every shape but closed and resting lips stays for at least a hold.
 
 **Words.** These hold for each word's frames in those same poses, less any that it gave up to the
@@ -118,7 +139,19 @@ closure of a neighbor that's shorter than a frame.
   hold between each two, each is seen by itself. With less, two may run together.
 
 The exception is a word with no closure and less than a hold, which may instead just keep the shape
-that came before it, even if that's closed lips.
+that came before it, even if that's closed lips. And a word that lies wholly in a hush has the
+closures that these rules give it, but rests in place of every other shape.
+
+**Following the voice.** Which samples are loud is only tested, and so is that the option, and
+nothing else, hands their hushes to the film.
+- The hushes that are found are exactly the whole runs of 300 or more quiet milliseconds.
+- For the mouth, each word starts after a hush that has its first millisecond, and ends before one
+  that has its last, unless it lies wholly in one. No other time moves. With no hushes, the mouth
+  goes by the script's own words.
+- Unless one of its words goes on both before and after a hush, a mouth rests on every frame that's
+  wholly in that hush. It may only close there, during a word that lies in the hush and has an M, B
+  or P.
+- Whatever the hushes, the lips close during your own times for each word that has an M, B or P.
 
 **Sounds.** Every sound has the shape, the glide and the place in NOTES.md's order that
 src/sound_rules.stet lists. That list is written apart from the table that the program uses.
@@ -154,8 +187,10 @@ tested.
 - Blinks, brows and speech balloons.
 - The command line, and that no output overwrites the script, the recording or the other output.
 - That each kind of WAV is read whole, that others are refused, and that the SVG holds every sample.
-- That a recording changes no pose, and that faces only blink in the frames that it adds. This is
-  tried on generated talk.
+- That a recording by itself changes no pose, and that faces only blink in the frames that it adds.
+  This is tried on generated talk.
+- That `--follow-voice` changes only the mouths and the dropped sounds, and that a mouth moves just
+  as if you had typed the times that are left. The poses are compared on generated talk and hushes.
 - The remarks of `sounds`, which are compared with a plain model on generated recordings, and that
   a list with remarks reads back.
 - The player. test/sound.py and test/controls.py use its keys, button and bar in Chromium, and
@@ -174,6 +209,6 @@ tested.
 
 ## What's checked on every run
 
-A face's words are in order and don't overlap, and each ends after it starts and has some sound. An
-index or a sum that the compiler couldn't prove safe is checked too, and stops the program if it's
-out of range. The proofs cover the runs that finish.
+A face's words are in order and don't overlap, and each ends after it starts and has some sound. The
+hushes are in order and apart. An index or a sum that the compiler couldn't prove safe is checked
+too, and stops the program if it's out of range. The proofs cover the runs that finish.
