@@ -1,7 +1,7 @@
 # Notes
 
 ## Open questions
-- With `--follow-voice`, should the lips close for an M, B or P in a word that lies wholly in a hush?
+- With `--follow-voice`, should the lips close for an M, B or P in a word that's wholly in a hush?
   The ticket says that such a word isn't mouthed, but rule 1 and SPEC.md say that the lips always
   close, and the ticket doesn't lift that. For now they close, and the mouth rests for the word's
   other sounds. So `sounds` says that "map" drops just AE there.
@@ -22,8 +22,8 @@
 10. Playing, paused or just moved, the picture shows the sheet's poses for the moment that the sound
     has reached, however long the film.
 11. None of my recording is cut off or overwritten.
-12. With `--follow-voice`, a mouth doesn't go on talking through a hush that begins or ends its word.
-    There it only rests, or closes as rule 1 asks.
+12. With `--follow-voice`, a mouth doesn't go on talking through a hush that begins or ends its
+    word. There it only rests, or closes as rule 1 asks.
 13. `--follow-voice` changes only the mouths and the dropped sounds. Without it, nothing changes.
 
 ## Other rules that a user would notice
@@ -95,9 +95,9 @@
 - A recording's length is rounded up to the millisecond. Of the words that end later, the one that's
   highest in the script is named. A fault in the recording is reported before any in the script, and
   a late word after the script's other mistakes. None of these runs writes anything.
-- A WAV is cut short if it's smaller than its header or any chunk says, or ends within a sample. That
-  includes one whose header was never finished. Its chunks may come in any order, and the last may
-  lack its padding byte.
+- A WAV is cut short if it's smaller than its header or any chunk says, or ends within a sample.
+  That includes one whose header was never finished. Its chunks may come in any order, and the last
+  may lack its padding byte.
 - So that no sound is left out unnoticed, a WAV is refused if it has two lots of samples, or bytes
   that are in no chunk, other than zeros or an ID3 tag at its end. So is one with a float that's
   infinite or not a number. One with no samples has a length of 0.
