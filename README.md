@@ -112,67 +112,72 @@ for one. Nor is there a hush while any other face is heard.
 
 ## What's proved
 
-**Mouths.** These hold for the poses that the sheet and the SVG are made from, for any words and
-frame rate. A *hold* is a twelfth of a second, to the nearest frame, and at least one frame. An
-exact half rounds down. With `--follow-voice`, a word's times here and under **Words** are those
-that the hushes leave it, except in the film's length.
-- Every face has exactly one mouth shape on every frame, and the film ends on the first whole second
-  that's at least half a second after the last word, and not before the recording ends.
-- If a word's sounds include M, B or P, the lips are closed on a frame during that word. The word
-  has at least as many closed frames as it has separate closures, or else all its frames are closed.
-- The lips start to close only during a word that has an M, B or P.
+The rules about poses hold for any words and frame rate. They go by each word's sounds, so they
+can't help if a guess misses an M, B or P. What comes before and after the proved code is only
+tested: reading the files, deciding which samples are loud, handing on the right words, length and
+hushes, and writing the sheet, the SVG and the messages.
+
+A *hold* is a twelfth of a second, to the nearest frame, and at least one frame. An exact half
+rounds down. A *closure* is an M, B or P, or several in a row, as in "jump".
+
+**The film.** Every face has exactly one mouth shape on every frame. The film ends on the first
+whole second that's at least half a second after the last word, and not before the recording ends.
+
+**Mouths.** With `--follow-voice`, a word's times here and under **Words** are those that the hushes
+leave it.
+- If a word has a closure, the lips are closed on a frame during that word. It has a closed frame
+  for each closure, or else all its frames are closed.
+- The lips start to close only during a word that has a closure.
 - A mouth rests on every frame that's wholly before its first word, after its last, or in a silence
-  of 0.3 seconds or more. In a shorter pause it keeps its shape, unless a closure takes the frame,
-  or the pause is beside a word that lies wholly in a hush.
+  of 0.3 seconds or more.
+- In a shorter pause it keeps its shape, unless a closure takes the frame, or the pause is beside a
+  word that lies wholly in a hush.
 - Every shape but closed and resting lips stays for at least a hold.
 
-**Words.** These hold for each word's frames in those same poses, less any that it gave up to the
-closure of a neighbor that's shorter than a frame.
-- They show the shapes of the word's sounds, in order, and no others. Sounds in a row that look
-  alike share a shape, which counts as the most noticeable of them.
-- No other shape is shown while a closure goes without a frame. Next come the *separators*: between
-  each two closures, the most noticeable shape, or the earliest in a tie. Among those, and among the
-  rest, none is dropped in favor of a less noticeable one, or of a later one that's as noticeable.
-- Allowing half a hold, rounded up, for each closure, the word shows as many other shapes as it has
-  holds left for. So with room for one, the lips open, and with room for all, none is dropped.
-- If the word has that half hold for each closure, each lasts at least that long. If it also has a
-  hold between each two, each is seen by itself. With less, two may run together.
+**Words.** A word has the frames whose middles fall within it, less any that a neighbor too brief to
+have a frame takes for its closure. Half a hold is rounded up here.
+- Those frames show the shapes of the word's sounds, in order, and no others. Sounds in a row that
+  look alike share a shape, which counts as the most noticeable of them.
+- When frames are short, closures are kept first. Next comes the most noticeable shape between each
+  two closures, and then the rest. Within those last two groups, the more noticeable shape is kept
+  first. The earlier shape wins any tie.
+- After half a hold for each closure, the word shows as many other shapes as it has holds left for.
+  So with room for one, the lips open, and with room for all, none is dropped.
+- If the word has half a hold for each closure, each lasts at least that long. If it also has a hold
+  between each two, each is seen by itself. With less, two may run together.
 
-The exception is a word with no closure and less than a hold, which may instead just keep the shape
-that came before it, even if that's closed lips. And a word that lies wholly in a hush has the
-closures that these rules give it, but rests in place of every other shape.
+There are two exceptions. A word with no closure and less than a hold may just keep the shape that
+came before it, even if that's closed lips. And a word that lies wholly in a hush keeps its
+closures, but rests in place of every other shape.
 
-**Following the voice.** Which samples are loud is only tested, and so is that the option, and
-nothing else, hands their hushes to the film.
+**Following the voice.**
 - The hushes that are found are exactly the whole runs of 300 or more quiet milliseconds.
-- For the mouth, each word starts after a hush that has its first millisecond, and ends before one
-  that has its last, unless it lies wholly in one. No other time moves. With no hushes, the mouth
-  goes by the script's own words.
-- Unless one of its words goes on both before and after a hush, a mouth rests on every frame that's
-  wholly in that hush. It may only close there, during a word that lies in the hush and has an M, B
-  or P.
+- For the mouth, a word that begins in a hush starts at that hush's end, and one that ends in a hush
+  stops at its start. A word that lies wholly in one keeps its times, and no other time moves.
+- A mouth rests on every frame that's wholly in a hush, except to close for a word that lies wholly
+  in that hush and has an M, B or P. This doesn't cover a hush in the middle of one of its words.
 - Whatever the hushes, the lips close during your own times for each word that has an M, B or P.
 
-**Sounds.** Every sound has the shape, the glide and the place in NOTES.md's order that
-src/sound_rules.stet lists. That list is written apart from the table that the program uses.
+**Sounds.** Each sound's shapes, and how noticeable it is, match the list in src/sound_rules.stet.
+That list was written from the chart and NOTES.md, apart from the table that the program uses.
 
-**Glances.** On every frame on which a word is being said, all the other faces look toward one face
-that's saying a word, or is in a pause of under 0.3 seconds between two. Which face that is, when
-there are several, is only tested. The face that's chosen for a speaker to address is the other one
-that was heard last, or one that's still talking. That the speaker then looks at it is only tested.
+**Glances.** Whenever a word is being said, there's one talking face that all the others look
+toward. A face still counts as talking in a pause of under 0.3 seconds. Which face that is, when
+several are talking, is only tested, and so is where that face looks.
 
-**Corrections.** In a script that's accepted, a word with its own correction has those sounds.
-Otherwise, if a `say` line anywhere in the script is for that word, it has that line's sounds.
-Failing that, if one is for the word without its ending, it has those and then the ending's. These
-claims use the program's own code to split a line, read the sounds' names, decide which spellings
-are the same word, and list the endings, so those jobs are only tested.
+**Corrections.** In a script that's accepted, a word gets the first of these that it has:
+- its own correction
+- the sounds of a `say` line for that word, anywhere in the script
+- the sounds of a `say` line for the word without its ending, and then the ending's sounds
 
-**Times and the recording.** Which samples are loud, and how these answers are printed, is only
-tested.
-- A recording's length is that of its samples, rounded up to the millisecond. A line is found to be
-  late exactly when some word ends after that, and it's the first such line.
-- A word counts as heard exactly when it covers a loud sample.
-- A stretch that's found to have no word begins and ends on loud samples at least 0.3 seconds apart,
+Splitting a line, reading the sounds' names, deciding which spellings are the same word, and the
+list of endings are only tested.
+
+**Times and the recording.**
+- A recording's length is that of its samples, rounded up to the millisecond.
+- If any word ends after that, the first such line of the script is found. Otherwise none is.
+- A word counts as heard exactly when there's a loud sample during it.
+- A stretch that's "heard, but no word" begins and ends on loud samples at least 0.3 seconds apart,
   and overlaps no word. That every such stretch is found, whole and in order, is only tested.
 
 ## What's only tested
@@ -184,6 +189,8 @@ tested.
 - How a word's spare frames are shared among its shapes, and the list of dropped sounds.
 - That listeners look at the face that cut in, and in a silence at the one that finished last. Both
   are compared with a plain model on generated talk.
+- That a speaker looks at the face that was heard last, or at one that's still talking. The choice
+  is proved right once the turns are in order, but putting them in order isn't.
 - Blinks, brows and speech balloons.
 - The command line, and that no output overwrites the script, the recording or the other output.
 - That each kind of WAV is read whole, that others are refused, and that the SVG holds every sample.
