@@ -73,3 +73,64 @@ These follow the written rules, or look deliberate, but could hurt.
   a second, this happens at 0.02, 0.06, 0.10 and so on, and NOTES.md doesn't say which is meant.
 - **README.md's three limits give no warning.** "PTA" and "cupholder" never close the lips, "x*y"
   has no "times", and a bare "Ben:" is said by the face before.
+
+## 2027-01-08, at 22ba244
+
+I looked where the review above didn't, and found three more bugs. None loses data or panics. The
+code hasn't changed, so its four still stand.
+
+### What I tried
+- About 50 pairs of a `say` line and a word that resembles its word, and 80 awkward spellings.
+- 2,500 generated talks of up to four faces, with overlaps, ties and shuffled lines, at 12 frame
+  rates. A separate model agreed on the brows and on where listeners look. Every open shape that
+  `sounds` didn't list as dropped was in the sheet.
+- Balloons and names as Chromium paints them, with capitals, markup and right-to-left text. Stars in
+  every place in a word, and words that look like a spreadsheet's formulas.
+- Looping films of a minute, ten minutes and an hour. Each painted 60 times a second, and its
+  mouths, eyes and balloons matched the sheet on 200 random frames.
+- The player, with near silence, huge floats, samples that resemble tags, 12 faces, and recordings
+  past README.md's 450 MB.
+- Runs that were killed while writing, two runs with one output, a recording that was replaced
+  during a run, hard and dangling links, and bad options. No output was left half written.
+
+### Bugs, worst first
+1. **A correction for one word changes an unrelated word that ends in n't.**
+
+       say CA = K AE L IH F AO R N Y AH
+       0 1 Mia: can't
+
+   It should be K AE N T, as it is without the first line, since "can't" is no form of "CA". It was
+   K AE L IH F AO R N Y AH N T, with exit 0. `say AI = EY AY` changes "ain't" in the same way, and
+   the name Wo changes "won't". Yet `say can` doesn't reach "can't". The proved rule about endings
+   allows all this, since it goes by the letters alone.
+2. **A balloon cuts off words in capitals.**
+
+       0 0.3 Mia: HOW
+       0.3 0.6 MUCH
+       0.6 0.9 HOMEWORK
+       0.9 1.2 NOW?
+
+   The words should be whole and inside their balloon. In Chromium, they're 292 units wide in a
+   balloon of 268, and the H and the ? are partly cut off, so it reads "OW MUCH HOMEWORK NOW". Names
+   spill over too: GRANDMA WOODHOUSE and COMMANDER MCDONOUGH overlap when they stand side by side.
+3. **Stress on the last part of a word leaves a stray star in the balloon.** `0 1 Mia: well—*no*`
+   should show `well—no`, since NOTES.md leaves out the stars that mark stress. It showed
+   `well—*no`. Likewise `thir*teen*` showed `thir*teen`, though `*thir*teen` shows `thirteen`.
+   NOTES.md does keep a star within a word, but here the other star of the pair is taken for stress.
+
+### For the owner to decide
+- **Marks that look alike count as different.** With no `cast` line, "Mrs O'Neil" and "Mrs O’Neil"
+  become two faces, though in a word the two apostrophes are the same. `say Jean-Luc` misses that
+  name typed with a no-break hyphen, which is then guessed. Neither gives a warning.
+- **A `say` line can't tell apart words that differ only in the marks around them.** Mending "-x"
+  with `say -x` puts "minus" before every plain x, and `say No. = N AH M B ER` closes the lips for
+  every "no". Lines for both π and -π, or for 5' and 5", are refused as disagreeing.
+- **`animate` gives no warning of a film that's too large to play.** It exited with 0 for 60 and 90
+  minutes of 16-bit stereo at 44,100 samples a second. The first said "Can't play" after 20 seconds
+  of loading, and the second crashed Chromium's tab.
+- **Stress in the middle of a word isn't seen.** `ba*na*na` and `wait—*now*—please` keep both stars
+  and level brows. In `*very very good*`, the brows drop for the middle word.
+- **A higher frame rate can lose a short word.** At 60 frames a second, `1 1.07 Mia: I` is said with
+  a resting mouth, and an "in" as brief as that, after "him", is said with closed lips.
+- **`faces sounds talk.txt > talk.txt` empties the script.** The shell does that before the program
+  starts, but README.md invites pasting the list back and doesn't warn of it.
