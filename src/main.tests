@@ -486,3 +486,30 @@ test "--follow-voice changes only the mouth in the picture" with scenarios {
     }
   })
 }
+
+test "a correction for CA, AI or do leaves can't, ain't and don't alone" with scenarios {
+  with_tool(() => {
+    listed = run_command("sounds -", input: """
+      say CA = K AE L IH F AO R N Y AH
+      say AI = EY AY
+      say do = D UW
+      say is = IY Z
+      say won't = W AH N T
+      0 1 Mia: can't
+      1 2 Ain’t
+      2 3 don't—wait
+      3 4 isn't
+      4 5 won't
+      5 6 AI's
+      """)
+    expect listed.exit_code == 0 and listed.stdout == """
+      0.000 1.000 Mia: can't = K AE N T
+      1.000 2.000 Mia: Ain’t = EY N T
+      2.000 3.000 Mia: don't—wait = D OW N T W EY T
+      3.000 4.000 Mia: isn't = IY Z N T
+      4.000 5.000 Mia: won't = W AH N T
+      5.000 6.000 Mia: AI's = EY AY Z
+
+      """
+  })
+}
