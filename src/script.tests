@@ -342,3 +342,32 @@ test "a word keeps every equals sign but the one before its sounds" (
     expect outline(on_say) == "Mia: {word}" and heard(on_say) == ["ZH"]
   }
 }
+
+table Negative | text: Str {
+  aint         | "ain't"
+  cant         | "can't"
+  dont         | "don't"
+  shant        | "shan't"
+  wont         | "won't"
+}
+
+test "a correction reaches ain't, can't, don't, shan't or won't only if it names it whole" (
+  is_upper: Bool,
+  marks: Marks,
+  before: Joint?,
+  after: Joint?,
+) {
+  letters = each(Negative.all).text.replace("'", each("'", "’"))
+  negative = if is_upper { unicode.upper(letters) } else { letters }
+  start = marks.before + (before.map(joint => "to{joint.text}") else "")
+  end = (after.map(joint => "{joint.text}wait") else "") + marks.after
+  line = "0 1 Mia: {start}{negative}{end}"
+
+  // Each of these stops partway through it, as "do" and "to-do" do in "to-don't".
+  for size in 1..negative.char_count() {
+    stem = unicode.first_graphemes(negative, size)
+    expect heard("say {stem} = ZH\nsay {start}{stem} = ZH\n{line}") == heard(line)
+  }
+
+  expect heard("say {letters} = ZH\n{line}") == heard("say lamp = ZH\n0 1 Mia: {start}lamp{end}")
+}
