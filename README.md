@@ -42,7 +42,8 @@ Faces may talk over each other, but one face's words can't overlap. The brows go
 ends in ? or !, or has stars around it. The sounds' names are ARPAbet's, as on the chart.
 
 A `say` line also covers its word with an ending, as in "Zoe's", and as a part of a joined word, as
-in "Zoe—wait!". A correction for the whole word comes first.
+in "Zoe—wait!". A correction for the whole word comes first. In ain't, can't, don't, shan't and
+won't, the n't isn't an ending, so `say do` doesn't reach "don't", though `say is` reaches "isn't".
 
 On a word's line, the sounds follow the last equals sign, if that has a space on at least one side
 and something besides a comment after it. On a `say` line they follow the last one, however it's
@@ -170,8 +171,8 @@ several are talking, is only tested, and so is where that face looks.
 - the sounds of a `say` line for that word, anywhere in the script
 - the sounds of a `say` line for the word without its ending, and then the ending's sounds
 
-Splitting a line, reading the sounds' names, deciding which spellings are the same word, and the
-list of endings are only tested.
+Splitting a line, reading the sounds' names, deciding which spellings are the same word, the list of
+endings, and that words such as "can't" have none, are only tested.
 
 **Times and the recording.**
 - A recording's length is that of its samples, rounded up to the millisecond.

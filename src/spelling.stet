@@ -18,6 +18,9 @@ const long_endings: List<Text> = ["e", "es", "ed", "er", "ers", "ely", "eful", "
 const contractions: Map<Text, List<Sound>> =
   Map.of_pairs(read_entries("'s = Z, 'm = M, 'd = D, 'll = L, 're = ER, 've = V, n't = N T"))
 
+// The n't in these isn't an ending, as it is in "isn't", since the rest isn't said as it is alone.
+const whole_negatives: List<Text> = ["ain't", "can't", "don't", "shan't", "won't"]
+
 const letter_names: Map<Text, List<Sound>> = Map.of_pairs(read_entries("""
   a = EY, b = B IY, c = S IY, d = D IY, e = IY, f = EH F, g = JH IY, h = EY CH, i = AY, j = JH EY
   k = K EY, l = EH L, m = EH M, n = EH N, o = OW, p = P IY, q = K Y UW, r = AA R, s = EH S, t = T IY
@@ -238,9 +241,17 @@ fn guess_parts(word_key: Str) -> List<Part>? {
   if parts.all(each => each.guessed.is_empty()) { none } else { parts }
 }
 
+// Whether the word, or the last part of a joined one such as "to-don't", is a whole negative.
+fn ends_in_whole_negative(word_key: Str) -> Bool {
+  word_key.ends_with("n't")
+    and whole_negatives.has(key(unicode.split_suffix_where(word_key, c => not is_joint(c)).1))
+}
+
 // Whether the word is a corrected one with this ending added.
 spec fn has_corrected_stem(word: Str, ending: Str, corrections: Map<Text, List<Sound>>) -> Bool {
-  key(word).strip_suffix(ending) is some(stem) and corrections.has(key(stem))
+  not ends_in_whole_negative(key(word))
+    and key(word).strip_suffix(ending) is some(stem)
+    and corrections.has(key(stem))
 }
 
 // If the word has a correction, these are its sounds. Failing that, if it's a corrected word with
@@ -258,6 +269,7 @@ pub spec fn obeys(word: Str, heard: [Sound], corrections: Map<Text, List<Sound>>
 // Corrections are found by `key`, and one for "Zoe" also covers "Zoe's" and "*Zoe*'s".
 fn correction_for(word_key: Str, corrections: Map<Text, List<Sound>>) -> List<Sound>? {
   if corrections.get(word_key) is some(corrected) { return corrected }
+  if ends_in_whole_negative(word_key) { return none }
   for ending, said in contractions {
     if word_key.strip_suffix(ending) is some(stem)
         and corrections.get(key(stem)) is some(corrected) {
