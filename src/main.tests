@@ -513,3 +513,18 @@ test "a correction for CA, AI or do leaves can't, ain't and don't alone" with sc
       """
   })
 }
+
+test "a comment ends at a carriage return, which counts as a line in a message" with scenarios {
+  with_tool(() => {
+    input = "0.5 0.9 Mia: hello  # softly\r0.9 1.4 Ben: bye  # waves\u{2028}2 3 Mia: hi\r"
+    listed = run_command("sounds -", input: input)
+    expect listed.exit_code == 0 and listed.stdout == """
+      0.500 0.900 Mia: hello = HH EH L OW
+      0.900 1.400 Ben: bye = B AY
+      2.000 3.000 Mia: hi = HH AY
+
+      """
+    expect run_command("sounds -", input: "# title\r\n0 1 Mia: hi  # one\r\r1 2 x=y\n")
+      == refusal(1, "line 4: can't guess how 'x=y' sounds, so write it in letters, or add = SOUNDS")
+  })
+}
