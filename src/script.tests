@@ -371,3 +371,36 @@ test "a correction reaches ain't, can't, don't, shan't or won't only if it names
 
   expect heard("say {letters} = ZH\n{line}") == heard("say lamp = ZH\n0 1 Mia: {start}lamp{end}")
 }
+
+table LineEnd         | text: Str {
+  line_feed           | "\n"
+  carriage_return     | "\r"
+  both                | "\r\n"
+  next_line           | "\u{85}"
+  line_separator      | "\u{2028}"
+  paragraph_separator | "\u{2029}"
+}
+
+type Line { has_word: Bool, has_comment: Bool, end: LineEnd }
+
+test "however its lines end, a script keeps every word, and each line has its number" (
+  lines: List<Line>,
+) {
+  var text = "0 1 Mia: so\n", expected: List<Int> = [1]
+  for at, line in lines {
+    number = at + 2
+    if line.has_word {
+      text += "{number} {number + 1} hi"
+      expected.push(number)
+    }
+
+    if line.has_comment { text += " # softly" }
+
+    // With nothing between them, these two would end only one line.
+    if text.ends_with("\r") and line.end == :line_feed { text += " " }
+    text += line.end.text
+  }
+
+  expect read(text)[0].words.map(word => word.line) == expected
+  expect read("{text}oops") fails Mistake { line: lines.size + 2, problem: :bad_line }
+}
