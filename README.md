@@ -41,6 +41,9 @@ Each word has a line: its start and end in seconds, its speaker if that has chan
 Faces may talk over each other, but one face's words can't overlap. The brows go up for a word that
 ends in ? or !, or has stars around it. The sounds' names are ARPAbet's, as on the chart.
 
+A line ends with a line feed, a carriage return, both as CR LF, U+0085, U+2028 or U+2029. One script
+may mix them.
+
 A `say` line also covers its word with an ending, as in "Zoe's", and as a part of a joined word, as
 in "Zoe—wait!". A correction for the whole word comes first. In ain't, can't, don't, shan't and
 won't, the n't isn't an ending, so `say do` doesn't reach "don't", though `say is` reaches "isn't".
@@ -185,8 +188,8 @@ endings, and that words such as "can't" have none, are only tested.
 
 - Guessing sounds from spelling. English being what it is, some guesses are wrong.
 - That each part of a joined word takes its `say` line, which is tried on generated words.
-- That each line of a script becomes a word with the right text, times and speaker, and that
-  mistakes are refused.
+- That each line of a script becomes a word with the right text, times and speaker, however it ends,
+  and that mistakes are refused.
 - How a word's spare frames are shared among its shapes, and the list of dropped sounds.
 - That listeners look at the face that cut in, and in a silence at the one that finished last. Both
   are compared with a plain model on generated talk.

@@ -7,7 +7,7 @@ import ./lips
 import ./sounds
 import ./timing { write_seconds }
 
-// Names ignore the kind of space within them. So a tab or a line break is listed as a plain space,
+// Names ignore the kind of space within them. So a tab or a form feed is listed as a plain space,
 // and a # that would start a comment is followed by a no-break space.
 fn listed_name(name: Str) -> Text {
   spaced = unicode.split_where(name, c => c.is_space() and c.is_unsafe_to_print()).join(" ")

@@ -164,11 +164,11 @@ table Piece | text: Str {
   direction | "\u{200f}"
 }
 
-table Space      | text: Str {
-  plain          | " "
-  tab            | "\t"
-  hard           | "\u{a0}"
-  line_separator | "\u{2028}"
+table Space | text: Str {
+  plain     | " "
+  tab       | "\t"
+  hard      | "\u{a0}"
+  form_feed | "\u{c}"
 }
 
 type Token = List<Piece> where 1 <= it.size <= 2
@@ -193,7 +193,7 @@ test "a listed line has no control character, and reads back with the same speak
     line = run_command("sounds -", input: input).stdout.trim_suffix("\n")
     again = script.read(line)[0]
     expect again.words == face.words and unicode.words(again.name) == unicode.words(face.name)
-    expect line.chars.all(c => c is not '\u{1b}' | '\t' | '\u{2028}')
+    expect line.chars.all(c => c is not '\u{1b}' | '\t' | '\u{c}')
   })
 }
 

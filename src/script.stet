@@ -219,10 +219,16 @@ fn Speaker.face(self) -> Face {
   Face { name: @name, words }
 }
 
+// These end a line, as well as the LF and CR LF that `lines` knows.
+fn is_other_line_end(c: Char) -> Bool { c is '\r' | '\u{85}' | '\u{2028}' | '\u{2029}' }
+
 // Control characters other than spaces are replaced here, and not when they're printed, so that a
 // name or a word is safe to list on a terminal and still reads back as itself.
 fn lines_of(text: Str) -> List<Text> {
-  text.trim_prefix("\u{feff}").lines().map(line => {
+  lines = text.trim_prefix("\u{feff}")
+    .lines()
+    .flat_map(line => unicode.split_where(line, is_other_line_end))
+  lines.map(line => {
     unicode
       .split_where(line, c => unicode.category(c) == :control and not c.is_space())
       .join("\u{fffd}")
@@ -254,5 +260,12 @@ pub fn read(text: Str) -> List<Face> {
   }
 
   if draft.current is none { fail NoWords {} }
-  draft.speakers.map((_, speaker) => speaker.face())
+  faces = draft.speakers.map((_, speaker) => speaker.face())
+
+  // Putting each speaker's words in order adds none.
+  prove every face in faces {
+    every word in face.words { has_word(draft, word) }
+  }
+
+  faces
 }
