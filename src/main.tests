@@ -287,6 +287,22 @@ test "a bad recording exits with 2, and nothing is written" with scenarios {
   })
 }
 
+test "a second take after a tag is refused, and nothing is written" with scenarios {
+  first = wav_file(plain(), "&".repeat(256))
+  second = wav_file(plain(), "(".repeat(256))
+  id3v1 = "TAG".pad_end(128)
+  id3v2 = concat(["ID3", [3, 0, 0, 0, 0, 0, 16], List.filled(16, u8(0))])
+  both = each(concat([first, id3v1, second]), concat([first, id3v2, second, id3v1]))
+  command = each("animate - --svg - --sheet out", "sounds -")
+  with_tool(() => {
+    write_file("both.wav", both)
+    reason = "its header leaves out some of its bytes, which may be sound"
+    expect run_command("{command} --recording both.wav", input: "0 0.03 Mia: a\n")
+      == refusal(2, "can't use the recording as a WAV: {reason}")
+    expect read_file("out") is none
+  })
+}
+
 test "the recording may be standard input, unless the script is too" with scenarios {
   command = each("animate --svg -", "sounds")
   with_recording(() => {
