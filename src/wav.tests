@@ -83,6 +83,74 @@ test "the last padding may be missing, and zeros or a tag may follow" {
   expect read(concat([file, ending])).data == "abc".bytes
 }
 
+type Tag = version1 | enhanced | version2(size: u16, has_footer: Bool)
+
+// Its text is made to look like another tag, or a second take.
+fn Tag.bytes(self) -> List<u8> {
+  text = "+TAG ID3 RIFF....WAVEdata"
+  match self {
+    :version1 => concat(["TAG", text.repeat(5)])
+    :enhanced => concat(["TAG+".pad_end(227), "TAG", text.repeat(5)])
+    :version2(size, has_footer) => {
+      fields: List<u8> = [
+        4,
+        0,
+        if has_footer { 0x10 } else { 0 },
+        0,
+        u8(size / 16_384),
+        u8(size / 128 % 128),
+        u8(size % 128),
+      ]
+      tag = concat(["ID3", fields, text.repeat(size / text.size + 1)[..size]])
+      if has_footer { concat([tag, "3DI", fields]) } else { tag }
+    }
+  }
+}
+
+type Addition = tag(Tag) | zeros(u8) | second_take(List<u8>) | bare_sample | data_chunk | note
+
+fn Addition.bytes(self) -> List<u8> {
+  match self {
+    :tag(tag) => tag.bytes()
+    :zeros(count) => List.filled(count, u8(0))
+    :second_take(data) => wav_file(plain(), data)
+    :bare_sample => [0x80]
+    :data_chunk => chunk("data", "cd")
+    :note => chunk("note", "")
+  }
+}
+
+test "after a tag, zeros and other tags are read past, and anything else is refused" (
+  data: List<u8>,
+  tag: Tag,
+  additions: List<Addition>,
+) {
+  var file = wav_file(plain(), data), is_harmless = true
+  for addition in [Addition.tag(tag)] + additions {
+    file += addition.bytes()
+    is_harmless = is_harmless and addition is :tag(_) | :zeros(_)
+    if is_harmless {
+      expect read(file).data == data
+    } else {
+      expect problem_with(file) == :stray_bytes
+    }
+  }
+}
+
+test "a tag that's cut short doesn't hide a second take" {
+  tag = each(Tag.version1, Tag.version2(200, false)).bytes()
+  second = wav_file(plain(), "c".repeat(each(2, 300)))  // The tag has room for the shorter one.
+  for size in 3..70 {
+    expect problem_with(concat([wav_file(plain(), "ab"), tag[..size], second]))
+      is some(:cut_short | :stray_bytes)
+  }
+}
+
+test "a chunk that holds a tag may follow the size that the header gives" (size: u16) {
+  added = chunk(each("ID3 ", "id3 "), Tag.version2(size, false).bytes())
+  expect read(wav_file(plain(), "ab") + added).data == "ab".bytes
+}
+
 test "a damaged file is refused, or gives bytes that were in it" (changes: List<(u8, u8)>) {
   var file = wav_file(extended(plain(bits: 16)), "abcdefgh")
   for (at, byte) in changes { file[at % file.size] = byte }
