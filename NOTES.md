@@ -21,7 +21,8 @@
    sounds.
 10. Playing, paused or just moved, the picture shows the sheet's poses for the moment that the sound
     has reached, however long the film.
-11. None of my recording is cut off or overwritten.
+11. None of my recording is cut off or overwritten, and none of my words or sound is lost without a
+    refusal.
 12. With `--follow-voice`, a mouth doesn't go on talking through a hush that begins or ends its
     word. There it only rests, or closes as rule 1 asks.
 13. `--follow-voice` changes only the mouths and the dropped sounds. Without it, nothing changes.
@@ -99,8 +100,11 @@
   That includes one whose header was never finished. Its chunks may come in any order, and the last
   may lack its padding byte.
 - So that no sound is left out unnoticed, a WAV is refused if it has two lots of samples, or bytes
-  that are in no chunk, other than zeros or an ID3 tag at its end. So is one with a float that's
+  that are in no chunk, other than zeros or ID3 tags at its end. So is one with a float that's
   infinite or not a number. One with no samples has a length of 0.
+- Only zeros and other tags may follow a tag. An ID3v2 tag that says it's longer than the rest of
+  the file is refused as cut short, since it could hide sound. A file may end within that tag's
+  header, or within an ID3v1 tag in which no other WAV begins.
 - A sample is loud if, on either channel, it's further from silence than a thirtieth of the
   recording's loudest. Sample N is at N divided by the rate. A word covers its start, but not its
   end.

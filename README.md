@@ -63,7 +63,8 @@ Three limits to watch for:
 `--recording` takes an uncompressed WAV of up to 24 hours, within that format's own limit of 4 GiB:
 mono or stereo, 8,000 to 192,000 samples a second, with 8, 16, 24 or 32-bit integers or 32-bit
 floats. It may be `-`, unless the script is too. It begins at the script's time 0, and a word that
-ends after it is a mistake in the script.
+ends after it is a mistake in the script. It may end in ID3 tags, but two WAV files that were joined
+end to end are refused, with or without a tag between them.
 
 **Playing.** The SVG holds every sample, so it's a third larger than the WAV, and needs no other
 file. The film and the sheet last at least as long as the recording. The button and the space bar

@@ -103,6 +103,42 @@ fn read_format(chunk: [u8]) -> Format {
   format
 }
 
+const id3v1_bytes = 128
+const id3v2_header_bytes = 10
+
+// With a space after it, ID3 is the name of an ordinary chunk.
+fn starts_with_id3(bytes: [u8]) -> Bool {
+  bytes.starts_with("TAG") or bytes.starts_with("ID3") and not bytes.starts_with("ID3 ")
+}
+
+// The file may end within the tag, unless another WAV begins there.
+fn id3v1_size(bytes: [u8]) -> Int {
+  if bytes.size < id3v1_bytes and not bytes.contains("RIFF") { bytes.size } else { id3v1_bytes }
+}
+
+// The size that the tag's header gives, unless the file ends within that header.
+fn id3v2_size(bytes: [u8]) -> Int {
+  header = bytes.slice(0, id3v2_header_bytes) else return bytes.size
+  var contents = 0
+  for byte in header[6..] { contents = contents * 128 + byte }
+
+  // From version 4, a flag says that the header is repeated as a footer.
+  has_footer = header[3] >= 4 and (header[5] & 0x10) != 0
+  header.size + contents + if has_footer { header.size } else { 0 }
+}
+
+// From its first ID3 tag on, a file may have only tags and zeros. Anything else could be sound.
+fn refuse_all_but_id3(ending: [u8]) {
+  var rest = ending
+  while rest.find_where(byte => byte != 0) is some(start) {
+    rest = rest[start..]
+    if not starts_with_id3(rest) { fail Problem.stray_bytes }
+    size = if rest.starts_with("TAG") { id3v1_size(rest) } else { id3v2_size(rest) }
+    if size > rest.size { fail Problem.cut_short }
+    rest = rest[size..]
+  }
+}
+
 // `start` and `end` say where in the file its contents are.
 type Chunk { name: Text, start: Size, end: Size }
 
@@ -116,8 +152,10 @@ fn read_chunks(file: [u8]) -> List<Chunk> {
   if file.size < stated_size { fail Problem.cut_short }
 
   while reader.rest.any(byte => byte != 0) {
-    is_id3_tag = reader.rest.starts_with("ID3") or reader.rest.starts_with("TAG")
-    if is_id3_tag and reader.position() >= stated_size { break }
+    if starts_with_id3(reader.rest) and reader.position() >= stated_size {
+      refuse_all_but_id3(reader.rest)
+      break
+    }
 
     name = reader.bytes(4).utf8_lossy()
     if not name.bytes.all(byte => byte is ' '..='~') { fail Problem.stray_bytes }

@@ -83,14 +83,13 @@ test "the last padding may be missing, and zeros or a tag may follow" {
   expect read(concat([file, ending])).data == "abc".bytes
 }
 
-type Tag = version1 | enhanced | version2(size: u16, has_footer: Bool)
+type Tag = version1 | version2(size: u16, has_footer: Bool)
 
 // Its text is made to look like another tag, or a second take.
 fn Tag.bytes(self) -> List<u8> {
   text = "+TAG ID3 RIFF....WAVEdata"
   match self {
     :version1 => concat(["TAG", text.repeat(5)])
-    :enhanced => concat(["TAG+".pad_end(227), "TAG", text.repeat(5)])
     :version2(size, has_footer) => {
       fields: List<u8> = [
         4,
@@ -135,6 +134,13 @@ test "after a tag, zeros and other tags are read past, and anything else is refu
       expect problem_with(file) == :stray_bytes
     }
   }
+}
+
+// These bytes could also be read as an unofficial "enhanced" tag of 227, before a plain one.
+test "a title that begins with a plus sign hides no sound between two tags" {
+  tag = Tag.version1.bytes()
+  file = concat([wav_file(plain(), "ab"), tag, List.filled(99, u8(0x80)), tag])
+  expect problem_with(file) == :stray_bytes
 }
 
 test "a tag that's cut short doesn't hide a second take" {
