@@ -405,6 +405,30 @@ test "with --follow-voice, a word ends when the voice does, and only the mouth c
   })
 }
 
+test "with --follow-voice, a word that ends a little late still rests through its pause"
+    with scenarios {
+  with_pauses(() => {
+    input = "0 1.01 Mia: leaf\n1.01 1.3 Mia: too\n"
+    rows = sheet_rows("--fps 10 --follow-voice", input)
+    expect mouths_in(rows, "Mia")
+      == "tongue wide wide bite rest rest rest rest rest rest teeth pucker pucker"
+    expect rows.map(row => row.1) == sheet_rows("--fps 10", input).map(row => row.1)
+  })
+}
+
+test "a word is mouthed in its piece of 200 ms, or else in the first of its longest"
+    with scenarios {
+  with_pauses(() => {
+    input = "0.201 1.3 Mia: ah\n0.2 1.199 Ben: ah\n0.3 1.1 Zoe: me\n0.32 1.1 Owl: me\n"
+    rows = sheet_rows("--fps 10 --follow-voice", input)
+    expect mouths_in(rows, "Mia") == "rest ".repeat(10) + "open open open"
+    expect mouths_in(rows, "Ben") == "rest rest open open"
+    expect mouths_in(rows, "Zoe") == "rest rest rest closed"
+    expect mouths_in(rows, "Owl") == "rest ".repeat(10) + "closed"
+    expect rows.map(row => row.1) == sheet_rows("--fps 10", input).map(row => row.1)
+  })
+}
+
 test "with --follow-voice, a word starts when the voice does" with scenarios {
   with_pauses(() => {
     input = "0 0.5 Mia: Hi\n0.5 1.3 Ben: five\n"
