@@ -68,7 +68,7 @@ spec fn is_in_sync(actor: Actor, fps: Fps, frames: Int) -> Bool {
 spec fn suits_the_voice(actor: Actor, hushes: [Hush], fps: Fps) -> Bool {
   track = actor.poses.map(pose => pose.mouth)
   (every word in actor.face.words { closes_during(track, word, fps) })
-    and every hush in hushes { stops_for(track, actor.face.words, hush, fps) }
+    and every hush in hushes { stops_for(track, actor.face.words, hush, hushes, fps) }
 }
 
 // `at_least` is the length of the recording, if there is one. The mouths stop for `hushes`.
@@ -96,7 +96,7 @@ pub fn make(faces: [Face], fps: Fps, at_least: Millis = 0, hushes: Hushes = []) 
     mouthed = follow(face, hushes)
     mouths = lips.mouths(mouthed, fps, frames)
     proof lips_still_close(mouths, mouthed, face, hushes, fps)
-    prove every hush in hushes { stops_for(mouths, face.words, hush, fps) } by {
+    prove every hush in hushes { stops_for(mouths, face.words, hush, hushes, fps) } by {
       mouth_stops(mouths, mouthed, face, hushes, hush, fps)
     }
 

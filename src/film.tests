@@ -17,6 +17,7 @@ fn any_talk(edit rng: random.Rng) -> List<Face> {
     for _ in 0..=rng.below(10) {
       start = if rng.below(3) == 0 { time_after(end, edit rng) } else { end }
       end = time_after(start, edit rng)
+      if rng.below(6) == 0 { end += 100 * rng.below(30) }  // This may have several hushes in it.
       word = vocabulary[rng.below(vocabulary.size)]
       text += "{timing.write_seconds(start)} {timing.write_seconds(end)} {name}: {word}\n"
     }
@@ -39,6 +40,25 @@ fn any_hushes(edit rng: random.Rng) -> Hushes {
 fn mouths_of(actor: Actor) -> List<Shape> { actor.poses.map(pose => pose.mouth) }
 
 fn has_closure(word: Word) -> Bool { word.sounds.any(sound => sound is :m | :b | :p) }
+
+// Returns the start and end of each piece of the word, found a millisecond at a time.
+fn pieces_of(word: Word, hushes: [Hush]) -> List<(Int, Int)> {
+  var pieces = List<(Int, Int)>()
+  for time in word.start..word.end {
+    if hushes.any(hush => hush.start <= time < hush.end) { continue }
+    if edit pieces.last() is some(last) and last.1 == time {
+      last.1 += 1
+    } else {
+      pieces.push((time, time + 1))
+    }
+  }
+
+  pieces
+}
+
+fn long_pieces_of(word: Word, hushes: [Hush]) -> List<(Int, Int)> {
+  pieces_of(word, hushes).filter(((start, end)) => end - start >= 200)
+}
 
 // This follows the ticket's words: it types the times that are left, and omits a word with none.
 fn retyped(face: Face, hushes: [Hush]) -> Face {
@@ -75,7 +95,7 @@ test "a mouth moves as if what the hushes leave had been typed, but for a hushed
   }
 }
 
-test "no mouth talks through a hush that begins or ends its word, and no closure is lost" (
+test "a mouth talks in a hush only between two long pieces of its word, and no closure is lost" (
   seed: u32,
   fps: Fps,
 ) {
@@ -89,8 +109,14 @@ test "no mouth talks through a hush that begins or ends its word, and no closure
       expect track[word.start * fps / 1000..(word.end * fps).ceil_div(1000)].has(:closed)
     }
 
+    long_pieces = actor.face.words.map(word => long_pieces_of(word, hushes))
     for hush in hushes {
-      if actor.face.words.any(word => word.start < hush.start and hush.end < word.end) { continue }
+      is_spanned = long_pieces.any(pieces => {
+        pieces.any(((_, end)) => end <= hush.start)
+          and pieces.any(((start, _)) => hush.end <= start)
+      })
+
+      if is_spanned { continue }
       may_close = closing.any(word => hush.start <= word.start and word.end <= hush.end)
       for frame in (hush.start * fps).ceil_div(1000)..hush.end * fps / 1000 {
         expect track[frame] == :rest or may_close and track[frame] == :closed

@@ -10,6 +10,32 @@ pub spec fn lies_in(word: Word, hush: Hush) -> Bool {
   hush.start <= word.start and word.end <= hush.end
 }
 
+// Whether this is a whole stretch of the word that's in no hush.
+pub spec fn is_piece(start: Int, end: Int, word: Word, hushes: [Hush]) -> Bool {
+  word.start <= start < end <= word.end
+    and (every hush in hushes { hush.end <= start or end <= hush.start })
+    and (start == word.start or any hush in hushes { hush.end == start })
+    and (end == word.end or any hush in hushes { hush.start == end })
+}
+
+pub spec fn is_long_piece(start: Int, end: Int, word: Word, hushes: [Hush]) -> Bool {
+  end - start >= 200 and is_piece(start, end, word, hushes)
+}
+
+// Whether the word has a long piece before this hush, and another after it.
+pub spec fn goes_through(word: Word, hush: Hush, hushes: [Hush]) -> Bool {
+  (any start: Int {
+    any end: Int {
+      is_long_piece(start, end, word, hushes) and end <= hush.start
+    }
+  })
+    and any start: Int {
+      any end: Int {
+        is_long_piece(start, end, word, hushes) and hush.end <= start
+      }
+    }
+}
+
 // A word that lies wholly in a hush is hushed. Any other starts after the hush that has its first
 // millisecond, and ends before the one that has its last. Nothing else changes.
 pub spec fn is_trimmed(mouthed: Word, word: Word, hushes: [Hush]) -> Bool {
@@ -33,16 +59,15 @@ pub spec fn follows(mouthed: Face, face: Face, hushes: [Hush]) -> Bool {
 
 // Unless a word goes on through the hush, the mouth rests on every frame that's wholly within it.
 // It may only close, during a word that lies in the hush and has an M, B or P.
-pub spec fn stops_for(track: [Shape], words: [Word], hush: Hush, fps: Int) -> Bool {
-  (any word in words { word.start < hush.start and hush.end < word.end })
-    or every frame, shape in track {
-      if hush.start * fps <= frame * 1000 and (frame + 1) * 1000 <= hush.end * fps {
-        shape == :rest
-          or shape == :closed and any word in words {
-            lies_in(word, hush)
-              and touches(frame, word, fps)
-              and word.sounds.any(sound => sound is :m | :b | :p)
-          }
-      }
+pub spec fn stops_for(track: [Shape], words: [Word], hush: Hush, hushes: [Hush], fps: Int) -> Bool {
+  (any word in words { goes_through(word, hush, hushes) }) or every frame, shape in track {
+    if hush.start * fps <= frame * 1000 and (frame + 1) * 1000 <= hush.end * fps {
+      shape == :rest
+        or shape == :closed and any word in words {
+          lies_in(word, hush)
+            and touches(frame, word, fps)
+            and word.sounds.any(sound => sound is :m | :b | :p)
+        }
     }
+  }
 }

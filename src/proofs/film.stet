@@ -11,7 +11,7 @@ proof fn mouth_stops(
 ) {
   require follows(mouthed, face, hushes), hushes.has(hush)
   require rests_unless_called_for(track, mouthed.words, fps)
-  claim stops_for(track, face.words, hush, fps)
+  claim stops_for(track, face.words, hush, hushes, fps)
 
   // A word that doesn't go on through the hush is hushed within it, or else is kept clear of it.
   prove every at, word in face.words {
