@@ -1,11 +1,5 @@
 # Notes
 
-## Open questions
-- With `--follow-voice`, should the lips close for an M, B or P in a word that's wholly in a hush?
-  The ticket says that such a word isn't mouthed, but rule 1 and SPEC.md say that the lips always
-  close, and the ticket doesn't lift that. For now they close, and the mouth rests for the word's
-  other sounds. So `sounds` says that "map" drops just AE there.
-
 ## Rules that must always hold
 1. The lips close for every M, B and P, during the word that has it.
 2. When time is short, other shapes give way first, and the least noticeable go before the rest,
@@ -23,8 +17,8 @@
     has reached, however long the film.
 11. None of my recording is cut off or overwritten, and none of my words or sound is lost without a
     refusal.
-12. With `--follow-voice`, a mouth doesn't go on talking through a hush that begins or ends its
-    word. There it only rests, or closes as rule 1 asks.
+12. With `--follow-voice`, a mouth talks in a hush only between two pieces of its word that each
+    last 200 ms or more. In any other hush it only rests, or closes as rule 1 asks.
 13. `--follow-voice` changes only the mouths and the dropped sounds. Without it, nothing changes.
 
 ## Other rules that a user would notice
@@ -113,7 +107,7 @@
   down to the millisecond.
 - A hush may begin or end the recording, but only the recording's own milliseconds count toward its
   300. The last one counts even if the recording ends within it.
-- With `--follow-voice`, the rules about a mouth go by the times that a hush leaves to its word. A
+- With `--follow-voice`, the rules about a mouth go by the times in which its word is mouthed. A
   word that lies wholly in a hush is fitted to my own times, and rests in place of each open shape.
 - The player's time is rounded down to the second, and has hours once it reaches one, as in 1:00:07.
 - A space bar that's held down plays or pauses only once.

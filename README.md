@@ -92,11 +92,17 @@ code.
 **Stopping the mouths with the voices.** If you end each word where the next begins, pauses fall
 inside words. Give `--follow-voice` to `animate` or `sounds`, along with `--recording`, and the
 mouths stop for them. A *hush* is a whole run of 300 or more milliseconds with no loud sample.
-- A word that begins in a hush is mouthed from that hush's end, and one that ends in a hush is
-  mouthed until it begins. Its shapes are fitted as if you had typed those times.
+The hushes cut a word into *pieces*, its stretches that are in no hush.
+- A word is mouthed from the start of its first piece of 200 ms or more to the end of its last such
+  piece, through any hush between them. Its shapes are fitted as if you had typed those times.
+- With no piece that long, it's fitted to its longest piece, the earliest in a tie.
 - A word that lies wholly in a hush isn't mouthed. But the lips always close for M, B and P, so they
   still do here, and rest for the word's other sounds.
-- A hush in the middle of a word changes nothing.
+
+So a word may end a little after the next voice starts, or start a little before the last one stops.
+But loudness can't tell whose sound it is, which leaves two limits:
+- Times that are 0.2 seconds out, or more, aren't helped. The mouth then talks through the pause.
+- A very short word may land on the wrong side of its pause, if its piece there is the longer one.
 
 Everything but the mouths goes by your own times. `sounds` prints those too, with the same remarks
 about what's heard, and lists the sounds that this film drops.
@@ -157,10 +163,11 @@ closures, but rests in place of every other shape.
 
 **Following the voice.**
 - The hushes that are found are exactly the whole runs of 300 or more quiet milliseconds.
-- For the mouth, a word that begins in a hush starts at that hush's end, and one that ends in a hush
-  stops at its start. A word that lies wholly in one keeps its times, and no other time moves.
+- For the mouth, a word runs from its first piece of 200 ms or more to its last. Failing that, it
+  has its longest piece, the earliest in a tie. A word that lies wholly in a hush keeps its times.
 - A mouth rests on every frame that's wholly in a hush, except to close for a word that lies wholly
-  in that hush and has an M, B or P. This doesn't cover a hush in the middle of one of its words.
+  in that hush and has an M, B or P. The one exception is a hush between two pieces of one of its
+  words that each last 200 ms or more.
 - Whatever the hushes, the lips close during your own times for each word that has an M, B or P.
 
 **Sounds.** Each sound's shapes, and how noticeable it is, match the list in src/sound_rules.stet.

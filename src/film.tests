@@ -64,13 +64,10 @@ fn long_pieces_of(word: Word, hushes: [Hush]) -> List<(Int, Int)> {
 fn retyped(face: Face, hushes: [Hush]) -> Face {
   var words = List<Word>()
   for word in face.words {
-    if hushes.any(hush => hush.start <= word.start and word.end <= hush.end) { continue }
-    var start = word.start, end = word.end
-    for hush in hushes {
-      if hush.start <= word.start < hush.end { start = hush.end }
-      if hush.start <= word.end - 1 < hush.end { end = hush.start }
-    }
-
+    pieces = pieces_of(word, hushes)
+    longest = pieces.sorted_by(((start, end)) => (start - end, start)).first() else continue
+    long = long_pieces_of(word, hushes)
+    (start, end) = if long.is_empty() { longest } else { (long[0].0, long[long.size - 1].1) }
     words.push(Word { ..word, start, end })
   }
 

@@ -4,8 +4,6 @@ import ./lip_rules { touches }
 import ./script { Face, Word }
 import ./sounds { Shape }
 
-pub spec fn is_in(time: Int, hush: Hush) -> Bool { hush.start <= time < hush.end }
-
 pub spec fn lies_in(word: Word, hush: Hush) -> Bool {
   hush.start <= word.start and word.end <= hush.end
 }
@@ -36,20 +34,39 @@ pub spec fn goes_through(word: Word, hush: Hush, hushes: [Hush]) -> Bool {
     }
 }
 
-// A word that lies wholly in a hush is hushed. Any other starts after the hush that has its first
-// millisecond, and ends before the one that has its last. Nothing else changes.
+// From the start of the word's first long piece to the end of its last.
+spec fn spans_long_pieces(mouthed: Word, word: Word, hushes: [Hush]) -> Bool {
+  (any end: Int { is_long_piece(mouthed.start, end, word, hushes) })
+    and (any start: Int { is_long_piece(start, mouthed.end, word, hushes) })
+    and every start: Int {
+      every end: Int {
+        if is_long_piece(start, end, word, hushes) { mouthed.start <= start and end <= mouthed.end }
+      }
+    }
+}
+
+// The earliest wins a tie.
+spec fn is_longest_piece(mouthed: Word, word: Word, hushes: [Hush]) -> Bool {
+  length = mouthed.end - mouthed.start
+  is_piece(mouthed.start, mouthed.end, word, hushes) and every start: Int {
+    every end: Int {
+      if is_piece(start, end, word, hushes) {
+        end - start < length or end - start == length and mouthed.start <= start
+      }
+    }
+  }
+}
+
+// A word that lies wholly in a hush is hushed. Any other is mouthed across its long pieces, or in
+// its longest if even that is short. Nothing else changes.
 pub spec fn is_trimmed(mouthed: Word, word: Word, hushes: [Hush]) -> Bool {
   if any hush in hushes { lies_in(word, hush) } {
     return mouthed == Word { ..word, is_hushed: true }
   }
 
   mouthed == Word { ..word, start: mouthed.start, end: mouthed.end }
-    and (every hush in hushes {
-      (not is_in(word.start, hush) or mouthed.start == hush.end)
-        and (not is_in(word.end - 1, hush) or mouthed.end == hush.start)
-    })
-    and (mouthed.start == word.start or any hush in hushes { is_in(word.start, hush) })
-    and (mouthed.end == word.end or any hush in hushes { is_in(word.end - 1, hush) })
+    and (spans_long_pieces(mouthed, word, hushes)
+      or mouthed.end - mouthed.start < 200 and is_longest_piece(mouthed, word, hushes))
 }
 
 pub spec fn follows(mouthed: Face, face: Face, hushes: [Hush]) -> Bool {

@@ -1,9 +1,12 @@
 // The times when a recording's voices stop, and what they leave of each word for the mouth to say.
-import ./hush_rules { follows, is_in, is_trimmed }
+import ./hush_rules { follows, is_piece, is_trimmed, lies_in }
 import ./script { Face, Word }
 import ./timing { Millis }
 
 pub const shortest_hush = 300  // milliseconds
+
+// A piece of fewer milliseconds than this may be the edge of a neighboring word's sound.
+const long_piece = 200
 
 // A whole run of quiet milliseconds. It includes its start, but not its end.
 pub data Hush { start: Millis, end: Millis } where end - start >= shortest_hush
@@ -11,20 +14,61 @@ pub data Hush { start: Millis, end: Millis } where end - start >= shortest_hush
 // They're in order, and something loud comes between each two.
 pub type Hushes = List<Hush> where every at in 1..it.size { it[at - 1].end < it[at].start }
 
-fn hush_at(hushes: Hushes, time: Millis) -> Hush? {
-  claim every hush in hushes { is_in(time, hush) == (result == hush) }
-  claim if result is some(hush) { hushes.has(hush) }
+// A whole stretch of a word that's in no hush.
+data Piece { start: Millis, end: Millis } where start < end
 
-  hush = try hushes.get(hushes.partition_point(each => each.end <= time))
-  if hush.start <= time { hush } else { none }
+fn Piece.length(self) -> Int { @end - @start }
+
+fn pieces_of(word: Word, hushes: Hushes) -> List<Piece> {
+  claim every piece in result { is_piece(piece.start, piece.end, word, hushes) }
+  claim every start: Int {
+    every end: Int {
+      if is_piece(start, end, word, hushes) {
+        any piece in result { piece.start == start and piece.end == end }
+      }
+    }
+  }
+
+  claim every later in 0..result.size {
+    every earlier in 0..later { result[earlier].end < result[later].start }
+  }
+
+  claim result.is_empty() == any hush in hushes { lies_in(word, hush) }
+
+  first = hushes.partition_point(hush => hush.end <= word.start)
+  after_last = hushes.partition_point(hush => hush.start < word.end)
+  var pieces = List<Piece>(), from = word.start
+  for at in first..after_last {
+    invariant from == if at == first { word.start } else { hushes[at - 1].end }
+    invariant every piece in pieces {
+      is_piece(piece.start, piece.end, word, hushes) and piece.end < from
+    }
+
+    invariant every start: Int {
+      every end: Int {
+        if start < from and is_piece(start, end, word, hushes) {
+          any piece in pieces { piece.start == start and piece.end == end }
+        }
+      }
+    }
+
+    hush = hushes[at]
+    if from < hush.start { pieces.push(Piece { start: from, end: hush.start }) }
+    from = hush.end
+  }
+
+  if from < word.end { pieces.push(Piece { start: from, end: word.end }) }
+  pieces
 }
 
 fn trim(word: Word, hushes: Hushes) -> Word {
   claim is_trimmed(result, word, hushes)
 
-  start = hush_at(hushes, word.start)?.end else word.start
-  end = hush_at(hushes, word.end - 1)?.start else word.end
-  if start < end { Word { ..word, start, end } } else { Word { ..word, is_hushed: true } }
+  pieces = pieces_of(word, hushes)
+  longest = pieces.max_by(piece => piece.length()) else return Word { ..word, is_hushed: true }
+  first = pieces.first_where(piece => piece.length() >= long_piece) else longest
+  last = pieces.last_where(piece => piece.length() >= long_piece) else longest
+  Word { ..word, start: first.start, end: last.end }
 }
 
 // Returns the face as its mouth follows the voice. Each word keeps its place in the list.

@@ -439,7 +439,8 @@ test "with --follow-voice, a word starts when the voice does" with scenarios {
   })
 }
 
-test "a word within a hush isn't mouthed, and a hush within a word changes nothing" with scenarios {
+test "a word within a hush isn't mouthed, and a hush between two long pieces changes nothing"
+    with scenarios {
   with_pauses(() => {
     input = "0.4 1 Mia: hello\n0.2 1.2 Ben: see\n"
     rows = sheet_rows("--fps 5 --follow-voice", input)
