@@ -1,6 +1,8 @@
 #!/usr/bin/env python3
 """Has Chromium measure the words in each balloon, and the name under each face."""
 import os
+import random
+import string
 import subprocess
 
 from devtools import Browser
@@ -8,11 +10,16 @@ from devtools import Browser
 # How far the text may reach to either side. A balloon's outline is 3 wide, and 134 from its middle.
 HALF_WIDTHS = {"balloon": 132.5, "face": 140}
 
+# The three that are left out would be read as part of a script's line, or as stress.
+ASCII = [chr(code) for code in range(33, 127) if chr(code) not in "#:*"]
+OTHERS = [*"ŴÆŒæßǄШЩЮжΩωسשא漢한ｗ—…‰‱⟶ᙱ𝕸🙂", "W\u0302", "🇬🇧", "👨\u200d👩\u200d👧", "1\ufe0f\u20e3"]
+
 MEASURE = """Array.from(document.querySelectorAll("text"), text => {
   const { x, width } = text.getBBox()
   const size = parseFloat(getComputedStyle(text).fontSize)
   return { text: text.textContent, place: text.parentNode.classList[0], x, width, size }
 })"""
+UNSQUEEZE = 'document.querySelectorAll("text").forEach(text => text.removeAttribute("textLength"))'
 
 
 def show(browser, turns):
@@ -22,6 +29,9 @@ def show(browser, turns):
     subprocess.run([os.environ["PROGRAM"], "animate", "-", "--svg", "film.svg", "--fps", "1"],
                    input=script.encode(), check=True)
     browser.open("film.svg")
+
+    # Shrunk to fit the window, this many faces would have letters too small to measure.
+    browser.evaluate('document.documentElement.removeAttribute("viewBox")')
     return browser.evaluate(MEASURE)
 
 
@@ -34,6 +44,42 @@ def check_whole(turns, seen):
     assert not wrong, (len(wrong), len(seen), wrong[:3])
 
 
+def drawn_turns(alphabet):
+    """Returns each letter repeated to many lengths, and then mixtures, as names and as phrases."""
+    rng = random.Random(1)
+    texts = [letter * count for letter in alphabet for count in (2, 5, 8, 11, 14, 18, 22, 45, 500)]
+    for _ in range(300):
+        letters = rng.sample(alphabet, 3)
+        words = ["".join(rng.choices(letters, k=rng.randint(1, 9))) for _ in range(3)]
+        texts.append(" ".join(words[:rng.randint(1, 3)]))
+
+    # Without their numbers, names that differ only in case would be one face.
+    return [(f"{text} {at}", text) for at, text in enumerate(texts)]
+
+
 with Browser() as browser:
     shouting = [("GRANDMA WOODHOUSE", "HOW MUCH HOMEWORK NOW?"), ("COMMANDER MCDONOUGH", "NONE!")]
     check_whole(shouting, show(browser, shouting))
+
+    turns = drawn_turns(ASCII + OTHERS)
+    check_whole(turns, show(browser, turns))
+
+    # Another machine's font may be wider.
+    turns = drawn_turns(string.ascii_letters)
+    show(browser, turns)
+    browser.evaluate('document.documentElement.style.fontFamily = "DejaVu Sans, sans-serif"')
+    check_whole(turns, browser.evaluate(MEASURE))
+
+    # Ordinary text isn't made smaller, squeezed or stretched.
+    seen = show(browser, [
+        ("Mia", "How much homework now?"),
+        ("Grandma Woodhouse", "Good morning, Ben!"),
+        ("Commander McDonough", "“Don’t—we're home…”"),
+        ("MR OWL", "STOP THAT!"),
+        ("Zoë Müller-Lefèvre", "antidisestablishmentarianism"),
+        ("Александра", "你好"),
+    ])
+    browser.evaluate(UNSQUEEZE)
+    for each, natural in zip(seen, browser.evaluate(MEASURE)):
+        assert each["size"] == min(22, 420 // len(each["text"])), each
+        assert abs(each["width"] / natural["width"] - 1) < 0.02, (each, natural)
