@@ -1,5 +1,9 @@
 # Notes
 
+## Open questions
+- Should a very long word or name be broken over several lines? For now it shrinks to fit on one.
+  It's whole, but past about 45 letters, or 30 W's, I'd have to zoom in to read it.
+
 ## Rules that must always hold
 1. The lips close for every M, B and P, during the word that has it.
 2. When time is short, other shapes give way first, and the least noticeable go before the rest,
@@ -20,6 +24,8 @@
 12. With `--follow-voice`, a mouth talks in a hush only between two pieces of its word that each
     last 200 ms or more. In any other hush it only rests, or closes as rule 1 asks.
 13. `--follow-voice` changes only the mouths and the dropped sounds. Without it, nothing changes.
+14. Every balloon and name can be read whole. The words are inside their balloon, and each name is
+    within its own face's width.
 
 ## Other rules that a user would notice
 - A frame belongs to the word that's being said at its middle.
@@ -80,6 +86,8 @@
 - In a silence, the others look at the face that finished last. After half a second, all look ahead.
 - A speech balloon has the face's latest word, and goes half a second after that word ends. It
   leaves out the stars that mark stress. A star that's alone or within a word, as in 2*3, isn't one.
+- A balloon or a name is always one line. If it's too wide, its letters are made smaller. In a font
+  other than Arial, or in another alphabet, it may also be squeezed or stretched a little.
 - In the sheet, a cell that a spreadsheet would run as a formula gets a ' before it, as "=" does.
 - The film ends on the first whole second that's at least half a second after the last word, and
   not before the recording ends. Without `--follow-voice`, a recording changes no pose. In the

@@ -223,6 +223,9 @@ endings, and that words such as "can't" have none, are only tested.
   its eyes, brows, gaze and balloon. test/browser.py has Chromium paint each mouth and each kind of
   eyes, and pause on every frame of a short film. It's skipped if there's no Chromium. Both need
   python3. No other browser is tried.
+- That the words fit their balloon, and each name its face. test/lettering.py has Chromium measure
+  narrow and wide characters at lengths of up to 500, and English letters in a wider font too. It's
+  skipped if there's no Chromium. Wide text gets smaller letters, so a very long word is tiny.
 - That each drawing looks like its name was judged by eye. A test holds the chart to
   examples/chart.svg, so save that again, and look at it, if you change a drawing.
 

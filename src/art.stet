@@ -1,6 +1,7 @@
 // The drawings. Each part of a face is drawn around the point (0, 0), with y running downward.
 import markup
 import ./expression { Eyes }
+import ./lettering
 import ./sounds { Shape }
 
 // Each mouth fits within 60 units to either side, and 45 above and below.
@@ -165,10 +166,10 @@ pub fn brows() -> Html {
   `<path d="M-50 2Q-35-6-19-1M50 2Q35-6 19-1" fill="none" stroke-width="5"/>`
 }
 
-pub fn balloon(text: Str, font_size: Int) -> Html {
+pub fn balloon(text: Str) -> Html {
   """
     <path d="M-114-34H114Q134-34 134-14V0Q134 20 114 20H62L38 42L42 20H-114Q-134 20-134 0V-14
       Q-134-34-114-34Z" fill="#fff" stroke-width="3"/>
-    <text fill="#33262b" stroke="none" font-size="{font_size}">{text}</text>
+    {lettering.draw(text, :normal, room: 256, y: 0, color: "#33262b")}
     """
 }

@@ -98,6 +98,13 @@ test "a name or a word can't add markup to the picture" with scenarios {
   })
 }
 
+test "the spaces within a name are drawn as one" with scenarios {
+  input = "0 1 Mr{each(" ", "\t", "\u{b}", "\u{c}").repeat(30)}Owl: hi"
+  with_tool(() => {
+    expect run_command("animate - --svg -", input: input).stdout.contains(`font-size="22">Mr Owl<`)
+  })
+}
+
 test "the speech balloons can be left out" with scenarios {
   with_tool(() => {
     expect run_command("animate talk --svg -").stdout.contains(">oh</text>")

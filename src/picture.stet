@@ -1,15 +1,16 @@
 // Draws a film as an SVG. One with no controls plays by itself, with no script.
 import markup
-import unicode
 import ./art
 import ./captions
 import ./controls
 import ./expression { Eyes }
 import ./film { Actor, Film, Pose }
+import ./lettering
 import ./motion { Timeline }
 import ./sounds { Shape }
 
 const face_width = 280
+const name_gap = 12  // Two names are at least this far apart.
 const height = 500
 const cell_height = 100
 
@@ -57,15 +58,10 @@ fn features(poses: [Pose], skin: Str, timeline: Timeline) -> Html {
     """
 }
 
-// The size of letters at which this text fits above or below a face.
-fn font_size(text: Str) -> Int { min(22, 420 / max(unicode.display_width(text), 1)) }
-
 fn balloons(actor: Actor, shown: Film, timeline: Timeline) -> Html {
   all = captions.group(actor.face.words)
   var drawings = List<(Text, Html)>()
-  for caption in all {
-    drawings.push(("balloon", art.balloon(caption.text, font_size(caption.text))))
-  }
+  for caption in all { drawings.push(("balloon", art.balloon(caption.text))) }
 
   drawings.push(("silent", ""))
   showing = captions.showing(all, shown.fps, shown.frames())
@@ -85,8 +81,7 @@ fn draw_actor(shown: Film, place: Size, timeline: Timeline, has_captions: Bool) 
     {art.head(look)}
     {turning}
     <g class="words" transform="translate(0 -185)">{words}</g>
-    <text y="233" fill="#fff" stroke="none" font-weight="bold"
-      font-size="{font_size(actor.face.name)}">{actor.face.name}</text>
+    {lettering.draw(actor.face.name, :bold, room: face_width - name_gap, y: 233, color: "#fff")}
     </g>
     """
 }
