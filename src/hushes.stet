@@ -19,6 +19,7 @@ data Piece { start: Millis, end: Millis } where start < end
 
 fn Piece.length(self) -> Int { @end - @start }
 
+// Returns all of the word's pieces, in order.
 fn pieces_of(word: Word, hushes: Hushes) -> List<Piece> {
   claim every piece in result { is_piece(piece.start, piece.end, word, hushes) }
   claim every start: Int {
@@ -39,6 +40,7 @@ fn pieces_of(word: Word, hushes: Hushes) -> List<Piece> {
   after_last = hushes.partition_point(hush => hush.start < word.end)
   var pieces = List<Piece>(), from = word.start
   for at in first..after_last {
+    // The next piece would start at `from`, and every piece before it has been found.
     invariant from == if at == first { word.start } else { hushes[at - 1].end }
     invariant every piece in pieces {
       is_piece(piece.start, piece.end, word, hushes) and piece.end < from

@@ -88,6 +88,8 @@ fn lay_out(face: Face, fps: Fps, frames: Size) -> List<Shape> {
   for at, word in face.words {
     // Each word leaves the taken frames closed, and adds only its own shapes.
     invariant closes_where_taken(track, face.words, fps) and has_only_words(track, face.words, fps)
+
+    // Nor does it spoil an earlier word.
     invariant every done in 0..at { is_laid_out(track, face.words[done], face.words, fps, hold) }
 
     (first, end) = own_frames(word, taken, fps)
