@@ -3,8 +3,8 @@ import cli
 import io
 import system
 import ./chart
-import ./film
-import ./hearing
+import ./film { Film }
+import ./hearing { Loudness }
 import ./hushes { Hushes }
 import ./listing
 import ./picture
@@ -86,6 +86,22 @@ fn read_faces(file: cli.FileOrDash, recording: Recording?) -> List<Face> {
   faces
 }
 
+// Both commands get their film here, so `sounds` describes the one that `animate` writes. Measuring
+// a long recording is slow, so the loudness is only returned if following the voice needed it.
+fn make_film(
+  file: cli.FileOrDash,
+  recording: Recording?,
+  fps: Fps,
+  follow_voice: Bool,
+) -> (Film, Loudness?) {
+  faces = read_faces(file, recording)
+  loudness = if follow_voice { measure(recording) } else { none }
+  hushes: Hushes = loudness?.hushes() else []
+  (film.make(faces, fps, recording?.length() else 0, hushes), loudness)
+}
+
+fn measure(recording: Recording?) -> Loudness? { hearing.measure(try recording) }
+
 // A dash may stand for a file too, since the shell can redirect it.
 fn output_path(file: cli.FileOrDash) -> Path { file.path() else "/dev/stdout" }
 
@@ -125,14 +141,7 @@ fn animate(file: cli.FileOrDash, options: Animate) {
 
   refuse_shared_output(options)
   recording = read_recording(options.recording, file)
-  faces = read_faces(file, recording)
-  hushes: Hushes = if options.follow_voice and recording is some(voices) {
-    hearing.measure(voices).hushes()
-  } else {
-    []
-  }
-
-  made = film.make(faces, options.fps, recording?.length() else 0, hushes)
+  (made, _) = make_film(file, recording, options.fps, options.follow_voice)
   if options.svg is some(svg) {
     drawn =
       picture.draw(made, has_captions: not options.no_captions, has_controls: recording is not none)
@@ -149,16 +158,8 @@ fn animate(file: cli.FileOrDash, options: Animate) {
 fn list_sounds(file: cli.FileOrDash, options: Sounds) {
   refuse_overwriting("/dev/stdout", options.recording, "recording")
   recording = read_recording(options.recording, file)
-  faces = read_faces(file, recording)
-  loudness = if recording is some(voices) { hearing.measure(voices) } else { none }
-  hushes: Hushes = if options.follow_voice and loudness is some(measured) {
-    measured.hushes()
-  } else {
-    []
-  }
-
-  made = film.make(faces, options.fps, recording?.length() else 0, hushes)
-  lines = listing.lines(made, loudness)
+  (made, loudness) = make_film(file, recording, options.fps, options.follow_voice)
+  lines = listing.lines(made, loudness else measure(recording))
   write(none, add => for line in lines { add("{line}\n") })
 }
 
