@@ -4,6 +4,7 @@ import ./lips
 import ./script { Word }
 import ./spelling
 import ./timing { Fps, Millis, closing_pause, nearest_frame }
+import ./punctuation
 
 const balloon_columns = 22
 
@@ -18,7 +19,7 @@ fn ends_sentence(word: Word) -> Bool {
 pub fn group(words: [Word]) -> List<Caption> {
   var captions = List<Caption>()
   for at, word in words {
-    text = spelling.without_stress(word.text)
+    text = punctuation.without_stress(word.text)
     if lips.runs_on(words, at) and not ends_sentence(words[at - 1]) {
       edit last = captions[captions.size - 1]
       if unicode.display_width("{last.text} {text}") <= balloon_columns {

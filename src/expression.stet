@@ -4,6 +4,7 @@ import unicode
 import ./script { Word }
 import ./spelling
 import ./timing { Fps, nearest_frame }
+import ./punctuation
 
 pub type Eyes = open | half | shut
 pub type Brows = level | raised
@@ -35,7 +36,7 @@ pub fn blinks(place: Size, fps: Fps, frames: Size) -> List<Eyes> {
 // Whether the word ends a question or an exclamation, or is marked *like this*.
 fn is_stressed(word: Word) -> Bool {
   (_, marks) = unicode.split_suffix_where(word.text, unicode.is_punctuation_or_symbol)
-  marks.has('?') or marks.has('!') or spelling.without_stress(word.text) != word.text
+  marks.has('?') or marks.has('!') or punctuation.without_stress(word.text) != word.text
 }
 
 // The brows go up for a stressed word, and as a face begins its turn to speak.

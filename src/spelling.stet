@@ -1,6 +1,7 @@
 // Guesses a word's sounds from its English spelling.
 import unicode
 import ./sounds { Sound }
+import ./punctuation { is_joint, is_silent_mark, without_marks }
 
 // Says that `letters` make `sounds` when they stand between `before` and `after`. The top of
 // spelling_rules.txt explains the notation.
@@ -138,46 +139,6 @@ fn is_noise(letters: Str) -> Bool {
   any at in 2..letters.size { letters[at] == letters[at - 1] == letters[at - 2] }
 }
 
-// Unicode counts these as punctuation, but they're read aloud. The last two are primes.
-const spoken_signs = "%&@#％＆＠＃٪‰‱§¶\u{2032}\u{2033}"
-
-// Punctuation that isn't read aloud.
-fn is_silent_mark(c: Char) -> Bool {
-  unicode.category(c).label.starts_with("P") and not spoken_signs.chars.has(c)
-}
-
-// Leaves out the punctuation around a word. A minus sign or a point before a number is part of it,
-// and a word such as "/" is nothing but its marks.
-fn without_marks(word: Str) -> Text {
-  (before, rest) = unicode.split_prefix_where(word, is_silent_mark)
-  bare = unicode.trim_where(rest, is_silent_mark)
-  first = bare.chars.first() else return word
-  if unicode.is_letter(first) { return bare }
-
-  var signs = ""
-  for c in before.chars {
-    if c is '-' | '–' | '.' { signs.push_char(c) }
-  }
-
-  signs + bare
-}
-
-// Leaves out the stars that mark stress, but not a times sign, as in "2*3" or "*".
-pub fn without_stress(word: Str) -> Text {
-  (before, rest) = unicode.split_prefix_where(word, is_silent_mark)
-  (bare, after) = unicode.split_suffix_where(rest, is_silent_mark)
-  if bare.is_empty() { return word }
-
-  // The closing stars may be inside the word, as in "*Zoe*'s" or "*un*happy".
-  var inside: Text = bare
-  is_open = before.has('*') and not after.has('*')
-  if is_open and bare.cut_last('*') is (stem, some(ending)) and not ending[0].is_digit() {
-    inside = stem.trim_chars("*") + ending
-  }
-
-  before.replace("*", "") + inside + after.replace("*", "")
-}
-
 // The form in which two spellings of one word are the same: "Don’t!" and "don't" have one key,
 // and so do "*Zoe*'s" and "Zoe's".
 pub fn key(word: Str) -> Text {
@@ -204,12 +165,6 @@ fn guess_letters(spelled: Str) -> List<Sound>? {
   }
 
   letters.words().list().flat_map(word => sound_out(word))
-}
-
-// Whether this mark joins two parts of a word. No form of an apostrophe or a spoken sign does.
-fn is_joint(c: Char) -> Bool {
-  is_silent_mark(c)
-    and unicode.nfkd("{c}").chars.all(plain => plain != '\'' and is_silent_mark(plain))
 }
 
 type Part { spelled: Text, guessed: List<Sound> }
