@@ -13,10 +13,13 @@ const irregular_file: [u8] = embed "irregular_words.txt"
 const irregular_words: Map<Text, List<Sound>> = Map.of_pairs(read_entries(irregular_file))
 const vowels = ascii_set("aeiouy")
 
-// Endings that leave the vowel before them long, as in make, making and maker.
-const long_endings: List<Text> = ["e", "es", "ed", "er", "ers", "ely", "eful", "ement", "ing", "y"]
+// These leave the vowel before them long, as in make, making and maker.
+const long_vowel_suffixes: List<Text> = [
+  "e", "es", "ed", "er", "ers", "ely", "eful", "ement", "ing", "y",
+]
 
-const contractions: Map<Text, List<Sound>> =
+// A word with one of these endings sounds like the word without it, and then the ending.
+const endings: Map<Text, List<Sound>> =
   Map.of_pairs(read_entries("'s = Z, 'm = M, 'd = D, 'll = L, 're = ER, 've = V, n't = N T"))
 
 // The n't in these isn't an ending, as it is in "isn't", since the rest isn't said as it is alone.
@@ -83,7 +86,7 @@ fn fits_after(pattern: Str, rest: Str) -> Bool {
   for at, symbol in pattern.bytes {
     match symbol {
       '#' => return at == rest.size
-      'E' => return long_endings.any(ending => ending == rest[at..])
+      'E' => return long_vowel_suffixes.any(ending => ending == rest[at..])
       else => if at >= rest.size or not fits_letter(symbol, rest[at]) { return false }
     }
   }
@@ -113,7 +116,7 @@ fn apply_rules(word: Str) -> List<Sound> {
 // Sounds out a word that has only the letters a to z and apostrophes.
 fn sound_out(word: Str) -> List<Sound> {
   if irregular_words.get(word) is some(said) { return said }
-  for ending, said in contractions {
+  for ending, said in endings {
     if word.strip_suffix(ending) is some(stem) { return sound_out_stem(stem) + said }
   }
 
@@ -143,7 +146,7 @@ fn is_noise(letters: Str) -> Bool {
 // and so do "*Zoe*'s" and "Zoe's".
 pub fn key(word: Str) -> Text {
   spelled = unicode.name_key(without_marks(word)).replace("’", "'").replace("‘", "'")
-  for ending, _ in contractions {
+  for ending, _ in endings {
     if spelled.strip_suffix(ending) is some(stem) { return without_marks(stem) + ending }
   }
 
@@ -185,7 +188,7 @@ fn guess_parts(word_key: Str) -> List<Part>? {
     }
 
     // An ending belongs to the part before it even if marks come between, as in "*Zoe*'s—wait".
-    if contractions.has(piece) and edit parts.last() is some(last) {
+    if endings.has(piece) and edit parts.last() is some(last) {
       last.spelled += piece
       last.guessed += guessed
     } else {
@@ -213,8 +216,8 @@ spec fn has_corrected_stem(word: Str, ending: Str, corrections: Map<Text, List<S
 // an ending, they're that correction and then the ending's sounds.
 pub spec fn obeys(word: Str, heard: [Sound], corrections: Map<Text, List<Sound>>) -> Bool {
   if corrections.get(key(word)) is some(corrected) { return heard == corrected }
-  (every ending, _ in contractions { not has_corrected_stem(word, ending, corrections) })
-    or any ending, said in contractions {
+  (every ending, _ in endings { not has_corrected_stem(word, ending, corrections) })
+    or any ending, said in endings {
       key(word).strip_suffix(ending) is some(stem)
         and corrections.get(key(stem)) is some(corrected)
         and heard == corrected + said
@@ -225,7 +228,7 @@ pub spec fn obeys(word: Str, heard: [Sound], corrections: Map<Text, List<Sound>>
 fn correction_for(word_key: Str, corrections: Map<Text, List<Sound>>) -> List<Sound>? {
   if corrections.get(word_key) is some(corrected) { return corrected }
   if ends_in_whole_negative(word_key) { return none }
-  for ending, said in contractions {
+  for ending, said in endings {
     if word_key.strip_suffix(ending) is some(stem)
         and corrections.get(key(stem)) is some(corrected) {
       return corrected + said
@@ -242,7 +245,7 @@ pub fn pronounce(word: Str, corrections: Map<Text, List<Sound>>) -> List<Sound>?
   claim if result is some(heard) {
     obeys(word, heard, corrections)
   } else {
-    every ending, _ in contractions { not has_corrected_stem(word, ending, corrections) }
+    every ending, _ in endings { not has_corrected_stem(word, ending, corrections) }
   }
 
   word_key = key(word)

@@ -3,7 +3,7 @@
 // rule that always does. Around the brackets, a small letter stands for itself, and:
 //   V  a vowel, or y      C  a consonant      F  e, i or y      #  the start or end of the word
 //   ^  no vowel comes earlier      ~  some vowel comes earlier
-//   E  an ending such as -e, -ed or -ing, which finishes the word
+//   E  a suffix such as -e, -ed or -ing, which finishes the word
 
 [augh] = AO, [air] = EH R, [ai] = EY, [ay] = EY, [au] = AO, #[a]wV = AH, [aw] = AO
 #[a]ny = EH, m[a]ny = EH, w[ar] = AO R, qu[ar] = AO R, [ar]E = EH R, [arr] = EH R
