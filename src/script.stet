@@ -1,7 +1,7 @@
 // Reads a script, which says who speaks each word and when. README.md describes the format.
 import unicode
+import ./correcting { Corrections }
 import ./sounds { Sound }
-import ./spelling
 import ./timing { Millis }
 
 part script_rules
@@ -59,9 +59,6 @@ pub fn Problem.message(self) -> Text {
 
 type Speaker { name: Text, words: List<Word> = [] }
 
-// The sounds that `say` lines give, by each word's `spelling.key`.
-type Corrections = Map<Text, List<Sound>>
-
 // What has been read so far. Speakers are found by `speaker_key`.
 type Draft { speakers: Map<Text, Speaker> = Map(), has_cast: Bool = false, current: Text? = none }
 
@@ -108,7 +105,7 @@ fn read_correction(line: Str) -> Correction? {
   ("say", rest) = cut_first_word(without_comment(line)) else return none
   (spelled, some(names)) = rest.cut_last('=') else fail Problem.bad_correction
   word = one_word(spelled)
-  Correction { word, key: spelling.key(word), sounds: read_sounds(names) }
+  Correction { word, key: correcting.key(word), sounds: read_sounds(names) }
 }
 
 fn read_corrections(lines: [Text]) -> Corrections {
@@ -187,7 +184,7 @@ fn Draft.add_word(edit self, text: Str, line: Int, corrections: Corrections) {
   said = if correction is some(names) {
     read_sounds(names)
   } else {
-    spelling.pronounce(word, corrections) else fail Problem.unguessable(word)
+    correcting.pronounce(word, corrections) else fail Problem.unguessable(word)
   }
 
   edit speaker = @speakers.get(current) else panic("the current speaker was added")

@@ -119,7 +119,7 @@ fn Spoken.text(self) -> Text {
 }
 
 fn Spoken.guess(self) -> Text {
-  sounds.write(spelling.pronounce(@text(), Map()) else panic("each stem can be guessed"))
+  sounds.write(correcting.pronounce(@text(), Map()) else panic("each stem can be guessed"))
 }
 
 test "each word has its own correction, or else the script's, or else the guess" (

@@ -19,7 +19,7 @@ spec fn has_corrected_sounds(word: Word, text: Str, corrections: Corrections) ->
   if own_correction(text) is some(names) {
     read_sounds(names) returns said and word.sounds == said
   } else {
-    spelling.obeys(word.text, word.sounds, corrections)
+    correcting.obeys(word.text, word.sounds, corrections)
   }
 }
 

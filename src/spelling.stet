@@ -1,7 +1,7 @@
 // Guesses a word's sounds from its English spelling.
 import unicode
+import ./punctuation { is_joint, is_silent_mark }
 import ./sounds { Sound }
-import ./punctuation { is_joint, is_silent_mark, without_marks }
 
 // Says that `letters` make `sounds` when they stand between `before` and `after`. The top of
 // spelling_rules.txt explains the notation.
@@ -19,11 +19,8 @@ const long_vowel_suffixes: List<Text> = [
 ]
 
 // A word with one of these endings sounds like the word without it, and then the ending.
-const endings: Map<Text, List<Sound>> =
+pub const endings: Map<Text, List<Sound>> =
   Map.of_pairs(read_entries("'s = Z, 'm = M, 'd = D, 'll = L, 're = ER, 've = V, n't = N T"))
-
-// The n't in these isn't an ending, as it is in "isn't", since the rest isn't said as it is alone.
-const whole_negatives: List<Text> = ["ain't", "can't", "don't", "shan't", "won't"]
 
 const letter_names: Map<Text, List<Sound>> = Map.of_pairs(read_entries("""
   a = EY, b = B IY, c = S IY, d = D IY, e = IY, f = EH F, g = JH IY, h = EY CH, i = AY, j = JH EY
@@ -142,17 +139,6 @@ fn is_noise(letters: Str) -> Bool {
   any at in 2..letters.size { letters[at] == letters[at - 1] == letters[at - 2] }
 }
 
-// The form in which two spellings of one word are the same: "Don’t!" and "don't" have one key,
-// and so do "*Zoe*'s" and "Zoe's".
-pub fn key(word: Str) -> Text {
-  spelled = unicode.name_key(without_marks(word)).replace("’", "'").replace("‘", "'")
-  for ending, _ in endings {
-    if spelled.strip_suffix(ending) is some(stem) { return without_marks(stem) + ending }
-  }
-
-  spelled
-}
-
 // Returns none if the spelling doesn't tell how it's said, as with digits, signs and other
 // alphabets.
 fn guess_letters(spelled: Str) -> List<Sound>? {
@@ -170,11 +156,11 @@ fn guess_letters(spelled: Str) -> List<Sound>? {
   letters.words().list().flat_map(word => sound_out(word))
 }
 
-type Part { spelled: Text, guessed: List<Sound> }
+pub data Part { spelled: Text, guessed: List<Sound> }
 
 // Guesses each part of a word such as "mother-in-law" by itself. Returns none if any part can't be
-// guessed, or if they're all silent.
-fn guess_parts(word_key: Str) -> List<Part>? {
+// guessed, or if they're all silent. The word has to be in the form that `correcting.key` gives.
+pub fn guess_parts(word_key: Str) -> List<Part>? {
   pieces = unicode.split_where(word_key, is_joint)
   var parts = List<Part>()
   for at, piece in pieces {
@@ -197,59 +183,4 @@ fn guess_parts(word_key: Str) -> List<Part>? {
   }
 
   if parts.all(each => each.guessed.is_empty()) { none } else { parts }
-}
-
-// Whether the word, or the last part of a joined one such as "to-don't", is a whole negative.
-fn ends_in_whole_negative(word_key: Str) -> Bool {
-  word_key.ends_with("n't")
-    and whole_negatives.has(key(unicode.split_suffix_where(word_key, c => not is_joint(c)).1))
-}
-
-// Whether the word is a corrected one with this ending added.
-spec fn has_corrected_stem(word: Str, ending: Str, corrections: Map<Text, List<Sound>>) -> Bool {
-  not ends_in_whole_negative(key(word))
-    and key(word).strip_suffix(ending) is some(stem)
-    and corrections.has(key(stem))
-}
-
-// If the word has a correction, these are its sounds. Failing that, if it's a corrected word with
-// an ending, they're that correction and then the ending's sounds.
-pub spec fn obeys(word: Str, heard: [Sound], corrections: Map<Text, List<Sound>>) -> Bool {
-  if corrections.get(key(word)) is some(corrected) { return heard == corrected }
-  (every ending, _ in endings { not has_corrected_stem(word, ending, corrections) })
-    or any ending, said in endings {
-      key(word).strip_suffix(ending) is some(stem)
-        and corrections.get(key(stem)) is some(corrected)
-        and heard == corrected + said
-    }
-}
-
-// Corrections are found by `key`, and one for "Zoe" also covers "Zoe's" and "*Zoe*'s".
-fn correction_for(word_key: Str, corrections: Map<Text, List<Sound>>) -> List<Sound>? {
-  if corrections.get(word_key) is some(corrected) { return corrected }
-  if ends_in_whole_negative(word_key) { return none }
-  for ending, said in endings {
-    if word_key.strip_suffix(ending) is some(stem)
-        and corrections.get(key(stem)) is some(corrected) {
-      return corrected + said
-    }
-  }
-
-  none
-}
-
-// Prefers a correction for the whole word. Failing that, a word that can be guessed is said part by
-// part, and each part prefers its correction to its guess.
-pub fn pronounce(word: Str, corrections: Map<Text, List<Sound>>) -> List<Sound>? {
-  claim if corrections.get(key(word)) is some(corrected) { result == corrected }
-  claim if result is some(heard) {
-    obeys(word, heard, corrections)
-  } else {
-    every ending, _ in endings { not has_corrected_stem(word, ending, corrections) }
-  }
-
-  word_key = key(word)
-  if correction_for(word_key, corrections) is some(corrected) { return corrected }
-  parts = try guess_parts(word_key)
-  parts.flat_map(each => correction_for(key(each.spelled), corrections) else each.guessed)
 }

@@ -1,4 +1,6 @@
-fn guess(word: Str) -> List<Sound>? { pronounce(word, Map()) }
+import ./correcting
+
+fn guess(word: Str) -> List<Sound>? { correcting.pronounce(word, Map()) }
 
 fn said(word: Str) -> Text {
   sounds.write(guess(word) else panic("{word} can be guessed"))
@@ -36,7 +38,7 @@ test "a spoken one does, even where it looks silent" {
   expect closures(word) == 1
 }
 
-test "irregular words, contractions and initials" {
+test "irregular words, endings and initials" {
   expect said("one") == "W AH N"
   expect said("I'm") == "AY M"
   expect said("Don’t") == "D OW N T"
@@ -52,7 +54,7 @@ test "irregular words, contractions and initials" {
 test "punctuation and accents aren't heard" {
   expect said(each("“cat!”", "*CAT*", "'cat'", "cât…")) == "K AE T"
   expect said("well-made") == "W EH L M EY D"
-  expect key("“Don’t!”") == "don't"
+  expect correcting.key("“Don’t!”") == "don't"
 }
 
 test "nothing is guessed where the spelling doesn't tell" {
