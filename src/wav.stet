@@ -1,5 +1,6 @@
 // Reads a recording from an uncompressed WAV file.
 import cursor
+import ./id3
 import ./timing { Millis }
 
 // A WAV gives its size in 32 bits, which don't count its first eight bytes.
@@ -7,13 +8,13 @@ pub const max_file_bytes = 0xffff_ffff + 8
 
 const max_seconds = 24 * 60 * 60
 
-// `tag` is the header's number for integers or for floats.
-pub table Encoding | tag: u16 | bits: Width {
-  unsigned8        | 1        | 8
-  signed16         | 1        | 16
-  signed24         | 1        | 24
-  signed32         | 1        | 32
-  float32          | 3        | 32
+// `code` is the header's number for integers or for floats.
+pub table Encoding | code: u16 | bits: Width {
+  unsigned8        | 1         | 8
+  signed16         | 1         | 16
+  signed24         | 1         | 24
+  signed32         | 1         | 32
+  float32          | 3         | 32
 }
 
 pub type Width = Int where 8 <= it <= 32
@@ -76,23 +77,23 @@ pub fn Problem.message(self) -> Text {
 
 const extensible = 0xfffe
 
-// An extensible header names its encoding by a GUID, which is a plain header's tag and then this.
+// An extensible header names its encoding by a GUID, which is a plain header's code and then this.
 const guid_ending: [u8] = [0, 0, 0, 0, 0x10, 0, 0x80, 0, 0, 0xaa, 0, 0x38, 0x9b, 0x71]
 
-fn read_tag(chunk: [u8]) -> u16 {
-  tag = chunk.le16(0) else fail Problem.bad_format
-  if tag != extensible { return tag }
+fn read_code(chunk: [u8]) -> u16 {
+  code = chunk.le16(0) else fail Problem.bad_format
+  if code != extensible { return code }
   (some(inner), some(ending)) = (chunk.le16(24), chunk.slice(26, 40)) else fail Problem.bad_format
   if ending != guid_ending { fail Problem.compressed }
   inner
 }
 
 fn read_format(chunk: [u8]) -> Format {
-  tag = read_tag(chunk)
-  if not Encoding.all.any(known => known.tag == tag) { fail Problem.compressed }
+  code = read_code(chunk)
+  if not Encoding.all.any(known => known.code == code) { fail Problem.compressed }
   fields = (chunk.le16(2), chunk.le32(4), chunk.le16(12), chunk.le16(14))
   (some(channels), some(rate), some(sample_bytes), some(bits)) = fields else fail Problem.bad_format
-  encoding = Encoding.all.first_where(known => known.tag == tag and known.bits == bits)
+  encoding = Encoding.all.first_where(known => known.code == code and known.bits == bits)
   format = Format {
     encoding: encoding else fail Problem.bad_bits(bits),
     channels: Channels.of(channels) else fail Problem.bad_channels(channels),
@@ -103,47 +104,12 @@ fn read_format(chunk: [u8]) -> Format {
   format
 }
 
-const id3v1_bytes = 128
-const id3v2_header_bytes = 10
-
-// With a space after it, ID3 is the name of an ordinary chunk.
-fn starts_with_id3(bytes: [u8]) -> Bool {
-  bytes.starts_with("TAG") or bytes.starts_with("ID3") and not bytes.starts_with("ID3 ")
-}
-
-// The file may end within the tag, unless another WAV begins there.
-fn id3v1_size(bytes: [u8]) -> Int {
-  if bytes.size < id3v1_bytes and not bytes.contains("RIFF") { bytes.size } else { id3v1_bytes }
-}
-
-// The size that the tag's header gives, unless the file ends within that header.
-fn id3v2_size(bytes: [u8]) -> Int {
-  header = bytes.slice(0, id3v2_header_bytes) else return bytes.size
-  var contents = 0
-  for byte in header[6..] { contents = contents * 128 + byte }
-
-  // From version 4, a flag says that the header is repeated as a footer.
-  has_footer = header[3] >= 4 and (header[5] & 0x10) != 0
-  header.size + contents + if has_footer { header.size } else { 0 }
-}
-
-// From its first ID3 tag on, a file may have only tags and zeros. Anything else could be sound.
-fn refuse_all_but_id3(ending: [u8]) {
-  var rest = ending
-  while rest.find_where(byte => byte != 0) is some(start) {
-    rest = rest[start..]
-    if not starts_with_id3(rest) { fail Problem.stray_bytes }
-    size = if rest.starts_with("TAG") { id3v1_size(rest) } else { id3v2_size(rest) }
-    if size > rest.size { fail Problem.cut_short }
-    rest = rest[size..]
-  }
-}
-
 // `start` and `end` say where in the file its contents are.
 type Chunk { name: Text, start: Size, end: Size }
 
-// This goes on to the end of the file, whatever the header says, so that no sound is missed.
-fn read_chunks(file: [u8]) -> List<Chunk> {
+// Returns the chunks, and the rest of the file from its first ID3 tag on, if it has one. This goes
+// on past the size that the header gives, so that no sound is missed.
+fn read_chunks(file: [u8]) -> (List<Chunk>, [u8]) {
   if not file.starts_with("RIFF") { fail Problem.not_wav }
   var reader = cursor.new(file), chunks = List<Chunk>()
   _ = reader.bytes(4)
@@ -152,9 +118,8 @@ fn read_chunks(file: [u8]) -> List<Chunk> {
   if file.size < stated_size { fail Problem.cut_short }
 
   while reader.rest.any(byte => byte != 0) {
-    if starts_with_id3(reader.rest) and reader.position() >= stated_size {
-      refuse_all_but_id3(reader.rest)
-      break
+    if id3.starts_with_tag(reader.rest) and reader.position() >= stated_size {
+      return (chunks, reader.rest)
     }
 
     name = reader.bytes(4).utf8_lossy()
@@ -166,7 +131,21 @@ fn read_chunks(file: [u8]) -> List<Chunk> {
     if size % 2 == 1 and not reader.is_at_end() { _ = reader.u8() }
   }
 
-  chunks
+  (chunks, [])
+}
+
+// If two WAV files were joined end to end, the second one's sound would be lost unnoticed. So
+// this refuses whatever could be a second take, or could hide one.
+fn refuse_second_take(chunks: [Chunk], from_first_tag: [u8]) {
+  match id3.skip_tags(from_first_tag) {
+    :nothing | :partial_v2_header => {}
+    :other_bytes => fail Problem.stray_bytes
+    :partial_v1_tag(text) => if text.contains("RIFF") { fail Problem.cut_short }
+    :partial_v2_tag => fail Problem.cut_short
+  }
+
+  // With no tag before it, a second file reads as one more chunk.
+  if chunks.any(chunk => chunk.name == "RIFF") { fail Problem.repeated_chunk("RIFF") }
 }
 
 fn only_chunk(chunks: [Chunk], name: Str) -> Chunk {
@@ -179,8 +158,8 @@ fn only_chunk(chunks: [Chunk], name: Str) -> Chunk {
 
 // This keeps the file's own bytes, since there may be gigabytes of them.
 pub fn read(take file: List<u8>) -> Recording {
-  chunks = read_chunks(file) catch cursor.Error(_) { fail Problem.cut_short }
-  if chunks.any(chunk => chunk.name == "RIFF") { fail Problem.repeated_chunk("RIFF") }
+  (chunks, from_first_tag) = read_chunks(file) catch cursor.Error(_) { fail Problem.cut_short }
+  refuse_second_take(chunks, from_first_tag)
   header = only_chunk(chunks, "fmt")
   format = read_format(file[header.start..header.end])
   samples = only_chunk(chunks, "data")
@@ -234,7 +213,7 @@ pub fn Recording.header(self) -> List<u8> {
     u32(36 + @data.size).le_bytes(),
     "WAVEfmt ",
     u32(16).le_bytes(),
-    @format.encoding.tag.le_bytes(),
+    @format.encoding.code.le_bytes(),
     u16(@format.channels).le_bytes(),
     u32(@format.rate).le_bytes(),
     u32(@format.rate * @format.sample_bytes()).le_bytes(),

@@ -15,7 +15,7 @@ test "every format is read whole, with either header and among other chunks" (
 ) {
   // With its bytes under 64, a float is finite.
   data = values.flat_map(value => List.filled(format.sample_bytes(), value % 64))
-  header = plain(format.encoding.tag, format.channels, format.rate, format.encoding.bits)
+  header = plain(format.encoding.code, format.channels, format.rate, format.encoding.bits)
   needed = [chunk("fmt ", each(header, header + [0, 0], extended(header))), chunk("data", data)]
   first = each(0, 1)
   note = chunk("note", other)
@@ -30,12 +30,12 @@ test "a length is rounded up to the millisecond" {
 
 test "any other format is refused" {
   (header, problem) = each(
-    (plain(tag: 7), Problem.compressed),
-    (extended(plain(tag: 6)), Problem.compressed),
+    (plain(code: 7), Problem.compressed),
+    (extended(plain(code: 6)), Problem.compressed),
     (extended(plain())[..39] + [0], Problem.compressed),
     (plain(bits: 12), Problem.bad_bits(12)),
-    (plain(tag: 3, bits: 16), Problem.bad_bits(16)),
-    (plain(tag: 3, bits: 64), Problem.bad_bits(64)),
+    (plain(code: 3, bits: 16), Problem.bad_bits(16)),
+    (plain(code: 3, bits: 64), Problem.bad_bits(64)),
     (plain(channels: 0), Problem.bad_channels(0)),
     (plain(channels: 3), Problem.bad_channels(3)),
     (plain(rate: 7999), Problem.bad_rate(7999)),
@@ -67,7 +67,7 @@ test "a file that isn't a WAV, or lacks a part of one, is refused" {
 
 test "a float has to be finite" {
   value = hex(each("0000807f", "000080ff", "0000c07f"))
-  expect problem_with(wav_file(plain(tag: 3, bits: 32), hex("00000040") + value)) == :not_finite
+  expect problem_with(wav_file(plain(code: 3, bits: 32), hex("00000040") + value)) == :not_finite
 }
 
 test "a file with more sound than its header gives is refused" {
@@ -174,7 +174,7 @@ test "a level is the distance from silence, on the channel where that's furthest
       "01020000 ffffffff ffffff7f 00000080",
       [513.0, 1.0, 2147483647.0, 2147483648.0],
     ),
-    (plain(tag: 3, bits: 32), "00000080 0000003f 000080bf 00004040", [0.0, 0.5, 1.0, 3.0]),
+    (plain(code: 3, bits: 32), "00000080 0000003f 000080bf 00004040", [0.0, 0.5, 1.0, 3.0]),
     (plain(channels: 2), "8080 8381 817d 7b85", [0.0, 3.0, 3.0, 5.0]),
     (plain(channels: 2, bits: 16), "00000000 0300ffff 0100fdff 00000001", [0.0, 3.0, 3.0, 256.0]),
   )

@@ -9,9 +9,9 @@ pub fn riff(chunks: [u8]) -> List<u8> {
 }
 
 // The contents of a plain 'fmt' chunk.
-pub fn plain(tag: Int = 1, channels: Int = 1, rate: Int = 8000, bits: Int = 8) -> List<u8> {
+pub fn plain(code: Int = 1, channels: Int = 1, rate: Int = 8000, bits: Int = 8) -> List<u8> {
   var fields = List<u8>()
-  fields.put_le16(u16(tag))
+  fields.put_le16(u16(code))
   fields.put_le16(u16(channels))
   fields.put_le32(u32(rate))
   fields.put_le32(u32(rate * channels * bits / 8))
