@@ -60,7 +60,8 @@ fn long_pieces_of(word: Word, hushes: [Hush]) -> List<(Int, Int)> {
   pieces_of(word, hushes).filter(((start, end)) => end - start >= 200)
 }
 
-// This follows the ticket's words: it types the times that are left, and omits a word with none.
+// A plain model of --follow-voice. A word is retyped from its first long piece to its last, or else
+// as its longest piece, and one with no piece is left out.
 fn retyped(face: Face, hushes: [Hush]) -> Face {
   var words = List<Word>()
   for word in face.words {

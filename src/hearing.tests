@@ -32,7 +32,8 @@ test "a word in the last millisecond may have no sample" {
   expect recording.length() == 2 and not measure(recording).is_heard(word_at(1, 2))
 }
 
-// This follows the ticket's words, one loud sample at a time.
+// A plain model of "heard, but no word". Loud samples that no word covers are joined if they're
+// under 0.1 seconds apart with no word between, and a group of 0.3 seconds or more is a stretch.
 fn plain_stretches(loud: [Int], words: [Word], rate: Int) -> List<Stretch> {
   left = loud.filter(at => not words.any(word => word.start <= at * 1000 / rate < word.end))
   var groups = List<List<Int>>()

@@ -1,7 +1,7 @@
 // These tests run the real main on a simulated machine.
 import unicode
 import server/scenarios { CommandResult, read_file, read_file_bytes, run_command, write_file }
-import ./wav_files { chunk, plain, riff, wav_file }
+import ./wav_files { chunk, plain, riff, wav_file, wav_of_levels }
 
 const talk = "0 0.5 Mia: me\n0.5 1 Ben: oh\n"
 
@@ -162,13 +162,13 @@ test "words that are signs are listed so that they read back" with scenarios {
 }
 
 // Each of these but the letter means something to a script or to a terminal.
-table Piece | text: Str {
-  letter    | "y"
-  hash      | "#"
-  equals    | "="
-  colon     | ":"
-  escape    | "\u{1b}"
-  direction | "\u{200f}"
+table Symbol | text: Str {
+  letter     | "y"
+  hash       | "#"
+  equals     | "="
+  colon      | ":"
+  escape     | "\u{1b}"
+  direction  | "\u{200f}"
 }
 
 table Space | text: Str {
@@ -178,9 +178,9 @@ table Space | text: Str {
   form_feed | "\u{c}"
 }
 
-type Token = List<Piece> where 1 <= it.size <= 2
+type Token = List<Symbol> where 1 <= it.size <= 2
 
-fn spell(token: Token) -> Text { token.map(piece => piece.text).join("") }
+fn spell(token: Token) -> Text { token.map(symbol => symbol.text).join("") }
 
 test "a listed line has no control character, and reads back with the same speaker and word" (
   first_name: Token,
@@ -221,8 +221,8 @@ test "a name's spaces and a word's unseen characters are listed so that they rea
 const puppies = "0 0.2 Mia: puppy\n0.2 0.4 puppy\n0.4 0.6 I\n"
 
 // This lasts 2.016 seconds. Its loudest sample is 90 from silence, so 4 is loud and 3 isn't.
-fn voices() -> List<u8> {
-  runs = [
+fn uneven_voices() -> List<u8> {
+  wav_of_levels([
     (90, 1600),
     (3, 1600),
     (2, 1600),
@@ -233,19 +233,19 @@ fn voices() -> List<u8> {
     (90, 800),
     (2, 400),
     (90, 2928),
-  ]
-  wav_file(plain(), runs.flat_map(((level, count)) => List.filled(count, u8(128 - level))))
+  ])
 }
 
-fn with_recording(scene: fn()) {
+// Like `with_tool`, but the machine also has this file as r.wav.
+fn with_recording(file: [u8], scene: fn()) {
   with_tool(() => {
-    write_file("r.wav", voices())
+    write_file("r.wav", file)
     scene()
   })
 }
 
 test "the sheet goes on until the recording has ended" with scenarios {
-  with_recording(() => {
+  with_recording(uneven_voices(), () => {
     command = "animate - --sheet - --fps 4 --recording r.wav"
     expect run_command(command, input: "0 0.5 Mia: me\n").stdout == """
       frame,seconds,face,mouth,eyes,brows,gaze,word
@@ -273,7 +273,7 @@ test "the first line that outlasts the recording is a mistake, and nothing is wr
     "0 2.016 Mia: Hi\n5 6 Ben: there\n2.5 3 Mia: Ben\n",
   )
   command = each("animate - --svg out --sheet -", "sounds -")
-  with_recording(() => {
+  with_recording(uneven_voices(), () => {
     expect run_command("{command} --recording r.wav", input: input)
       == refusal(1, "line 2: this word ends after the recording, which is 2.016 seconds long")
     expect read_file("out") is none
@@ -283,7 +283,7 @@ test "the first line that outlasts the recording is a mistake, and nothing is wr
 test "a bad recording exits with 2, and nothing is written" with scenarios {
   (input, reason) = each(
     (concat(["ID3 and then some compressed sound"]), "it doesn't begin with RIFF and WAVE"),
-    (copy voices()[..9000], "it's cut short"),
+    (copy uneven_voices()[..9000], "it's cut short"),
   )
   command = each("animate talk --svg out --sheet -", "sounds talk")
   with_tool(() => {
@@ -301,10 +301,9 @@ test "a second take after a tag is refused, and nothing is written" with scenari
   id3v2 = concat(["ID3", [3, 0, 0, 0, 0, 0, 16], List.filled(16, u8(0))])
   both = each(concat([first, id3v1, second]), concat([first, id3v2, second, id3v1]))
   command = each("animate - --svg - --sheet out", "sounds -")
-  with_tool(() => {
-    write_file("both.wav", both)
+  with_recording(both, () => {
     reason = "its header leaves out some of its bytes, which may be sound"
-    expect run_command("{command} --recording both.wav", input: "0 0.03 Mia: a\n")
+    expect run_command("{command} --recording r.wav", input: "0 0.03 Mia: a\n")
       == refusal(2, "can't use the recording as a WAV: {reason}")
     expect read_file("out") is none
   })
@@ -312,20 +311,20 @@ test "a second take after a tag is refused, and nothing is written" with scenari
 
 test "the recording may be standard input, unless the script is too" with scenarios {
   command = each("animate --svg -", "sounds")
-  with_recording(() => {
-    piped = run_command("{command} talk --recording -", input: voices())
+  with_recording(uneven_voices(), () => {
+    piped = run_command("{command} talk --recording -", input: uneven_voices())
     expect piped.exit_code == 0 and piped == run_command("{command} talk --recording r.wav")
-    expect run_command("{command} - --recording -", input: voices())
+    expect run_command("{command} - --recording -", input: uneven_voices())
       == refusal(2, "the script and the recording can't both be standard input")
   })
 }
 
 test "the recording is never overwritten" with scenarios {
   outputs = each("--svg r.wav", "--svg out --sheet ./r.wav")
-  with_recording(() => {
+  with_recording(uneven_voices(), () => {
     expect run_command("animate - {outputs} --recording r.wav", input: puppies)
       == refusal(2, "that would overwrite the recording")
-    expect read_file_bytes("r.wav") == voices() and read_file("out") is none
+    expect read_file_bytes("r.wav") == uneven_voices() and read_file("out") is none
   })
 }
 
@@ -345,7 +344,7 @@ test "a word is heard on either channel" with scenarios {
 }
 
 test "the list remarks on times that don't fit the recording, and still reads back" with scenarios {
-  with_recording(() => {
+  with_recording(uneven_voices(), () => {
     listed = run_command("sounds - --recording r.wav", input: puppies)
     expect listed.exit_code == 0 and listed.stdout == """
       0.000 0.200 Mia: puppy = P AH P IY  # drops IY
@@ -360,7 +359,7 @@ test "the list remarks on times that don't fit the recording, and still reads ba
 }
 
 test "any face's word cuts short a stretch of sound that has no word" with scenarios {
-  with_recording(() => {
+  with_recording(uneven_voices(), () => {
     input = "0 0.2 Mia: Hi\n1.9 2.016 oh\n0.7 0.79 Ben: a\n"
     expect run_command("sounds - --recording r.wav", input: input).stdout == """
       0.000 0.200 Mia: Hi = HH AY
@@ -373,34 +372,35 @@ test "any face's word cuts short a stretch of sound that has no word" with scena
 }
 
 // This lasts 2.016 seconds, with a hush from 0.4 to 1, and 299 quiet milliseconds from 1.3.
-fn with_pauses(scene: fn()) {
-  runs = [(90, 3200), (2, 4800), (90, 2400), (2, 2392), (90, 936), (2, 2400)]
-  samples = runs.flat_map(((level, count)) => List.filled(count, u8(128 - level)))
-  with_tool(() => {
-    write_file("r.wav", wav_file(plain(), samples))
-    scene()
-  })
+fn paused_voices() -> List<u8> {
+  wav_of_levels([(90, 3200), (2, 4800), (90, 2400), (2, 2392), (90, 936), (2, 2400)])
 }
 
-// Returns each row of a sheet as its mouth, and all its other cells.
-fn sheet_rows(options: Str, input: Str) -> List<(Text, Text)> {
+// `other_cells` has every cell but the mouth.
+type Row { face: Text, mouth: Text, other_cells: Text }
+
+// Returns the sheet for this script and r.wav, without its heading.
+fn sheet_rows(options: Str, input: Str) -> List<Row> {
   made = run_command("animate - --sheet - --recording r.wav {options}", input: input)
   expect made.exit_code == 0
   made.stdout.lines()[1..].map(line => {
-    cells = line.split(',').list()
-    ("{cells[3]}", "{cells[..3].join(",")},{cells[4..].join(",")}")
+    var cells = line.split(',').list()
+    mouth = cells.remove(3)
+    Row { face: cells[2], mouth, other_cells: cells.join(",") }
   })
 }
 
 // Returns one face's mouths, up to the last that isn't resting.
-fn mouths_in(rows: [(Text, Text)], name: Str) -> Text {
-  mouths = rows.filter(row => row.1.contains(",{name},")).map(row => row.0)
+fn mouths_in(rows: [Row], name: Str) -> Text {
+  mouths = rows.filter(row => row.face == name).map(row => row.mouth)
   mouths[..(mouths.find_last_where(mouth => mouth != "rest") else -1) + 1].join(" ")
 }
 
+fn without_mouths(rows: [Row]) -> List<Text> { rows.map(row => row.other_cells) }
+
 test "with --follow-voice, a word ends when the voice does, and only the mouth changes"
     with scenarios {
-  with_pauses(() => {
+  with_recording(paused_voices(), () => {
     input = "0 1 Mia: leaf\n1 1.3 too\n"
     typed = sheet_rows("--fps 10", input)
     followed = sheet_rows("--fps 10 --follow-voice", input)
@@ -408,52 +408,52 @@ test "with --follow-voice, a word ends when the voice does, and only the mouth c
       == "tongue tongue wide wide wide wide wide wide bite bite teeth pucker pucker"
     expect mouths_in(followed, "Mia")
       == "tongue wide wide bite rest rest rest rest rest rest teeth pucker pucker"
-    expect followed.map(row => row.1) == typed.map(row => row.1)
+    expect without_mouths(followed) == without_mouths(typed)
   })
 }
 
 test "with --follow-voice, a word that ends a little late still rests through its pause"
     with scenarios {
-  with_pauses(() => {
+  with_recording(paused_voices(), () => {
     input = "0 1.01 Mia: leaf\n1.01 1.3 Mia: too\n"
     rows = sheet_rows("--fps 10 --follow-voice", input)
     expect mouths_in(rows, "Mia")
       == "tongue wide wide bite rest rest rest rest rest rest teeth pucker pucker"
-    expect rows.map(row => row.1) == sheet_rows("--fps 10", input).map(row => row.1)
+    expect without_mouths(rows) == without_mouths(sheet_rows("--fps 10", input))
   })
 }
 
 test "a word is mouthed in its piece of 200 ms, or else in the first of its longest"
     with scenarios {
-  with_pauses(() => {
+  with_recording(paused_voices(), () => {
     input = "0.201 1.3 Mia: ah\n0.2 1.199 Ben: ah\n0.3 1.1 Zoe: me\n0.32 1.1 Owl: me\n"
     rows = sheet_rows("--fps 10 --follow-voice", input)
     expect mouths_in(rows, "Mia") == "rest ".repeat(10) + "open open open"
     expect mouths_in(rows, "Ben") == "rest rest open open"
     expect mouths_in(rows, "Zoe") == "rest rest rest closed"
     expect mouths_in(rows, "Owl") == "rest ".repeat(10) + "closed"
-    expect rows.map(row => row.1) == sheet_rows("--fps 10", input).map(row => row.1)
+    expect without_mouths(rows) == without_mouths(sheet_rows("--fps 10", input))
   })
 }
 
 test "with --follow-voice, a word starts when the voice does" with scenarios {
-  with_pauses(() => {
+  with_recording(paused_voices(), () => {
     input = "0 0.5 Mia: Hi\n0.5 1.3 Ben: five\n"
     rows = sheet_rows("--fps 10 --follow-voice", input)
     expect mouths_in(rows, "Mia") == "ajar open open wide"
     expect mouths_in(rows, "Ben") == "rest ".repeat(10) + "bite open bite"
-    expect rows.map(row => row.1) == sheet_rows("--fps 10", input).map(row => row.1)
+    expect without_mouths(rows) == without_mouths(sheet_rows("--fps 10", input))
   })
 }
 
 test "a word within a hush isn't mouthed, and a hush between two long pieces changes nothing"
     with scenarios {
-  with_pauses(() => {
+  with_recording(paused_voices(), () => {
     input = "0.4 1 Mia: hello\n0.2 1.2 Ben: see\n"
     rows = sheet_rows("--fps 5 --follow-voice", input)
     expect mouths_in(rows, "Mia") == ""
       and mouths_in(rows, "Ben") == "rest teeth teeth wide wide wide"
-    expect rows.map(row => row.1) == sheet_rows("--fps 5", input).map(row => row.1)
+    expect without_mouths(rows) == without_mouths(sheet_rows("--fps 5", input))
   })
 }
 
@@ -479,7 +479,7 @@ test "with --follow-voice, the list has my own times, and the sounds that this f
         """,
     ),
   )
-  with_pauses(() => {
+  with_recording(paused_voices(), () => {
     listed = run_command("sounds - --fps 24 --recording r.wav --follow-voice", input: input)
     expect listed == CommandResult { stdout: expected }
     expect script.read(listed.stdout) == script.read(input)
@@ -487,7 +487,7 @@ test "with --follow-voice, the list has my own times, and the sounds that this f
 }
 
 test "the lips close for an M, B or P even within a hush" with scenarios {
-  with_pauses(() => {
+  with_recording(paused_voices(), () => {
     input = "0 0.4 Mia: Hi\n0.4 0.9 map\n"
     expect mouths_in(sheet_rows("--fps 10 --follow-voice", input), "Mia")
       == "ajar open open wide closed rest rest rest closed"
@@ -505,7 +505,7 @@ test "a hush excuses no mistake in the script" with scenarios {
     ),
   )
   command = each("animate - --sheet -", "sounds -")
-  with_pauses(() => {
+  with_recording(paused_voices(), () => {
     expect run_command("{command} --recording r.wav --follow-voice", input: input)
       == refusal(1, "line 2: {message}")
   })
@@ -521,7 +521,7 @@ test "--follow-voice needs a recording, and nothing is written without one" with
 }
 
 test "--follow-voice changes only the mouth in the picture" with scenarios {
-  with_pauses(() => {
+  with_recording(paused_voices(), () => {
     command = "animate - --svg - --recording r.wav"
     input = "0 0.7 Mia: leaf\n0.7 0.9 hello\n0.9 1.3 too\n"
     typed = run_command(command, input: input).stdout.lines()

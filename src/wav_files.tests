@@ -23,3 +23,9 @@ pub fn plain(code: Int = 1, channels: Int = 1, rate: Int = 8000, bits: Int = 8) 
 pub fn wav_file(header: [u8], data: [u8]) -> List<u8> {
   riff(chunk("fmt ", header) + chunk("data", data))
 }
+
+// A WAV with 8 samples in each millisecond. Each run is a distance from silence, and how many
+// samples in a row have it.
+pub fn wav_of_levels(runs: [(Int, Int)]) -> List<u8> {
+  wav_file(plain(), runs.flat_map(((level, count)) => List.filled(count, u8(128 - level))))
+}
