@@ -32,6 +32,13 @@ test "a bad script exits with 1, and nothing is written" with scenarios {
   })
 }
 
+test "a speaker who isn't in the cast is named, and nothing is printed" with scenarios {
+  with_tool(() => {
+    expect run_command("animate - --sheet -", input: "cast Mia, Ben\n0 1 Mai: hi\n")
+      == refusal(1, "line 2: 'Mai' isn't in the cast")
+  })
+}
+
 test "a bad command line exits with 2, and lost output with 3" with scenarios {
   with_tool(() => {
     expect run_command("animate x --sheet out") == refusal(2, "\"x\": no such file or folder")
@@ -46,6 +53,13 @@ test "the script is never overwritten" with scenarios {
     expect run_command("animate talk {each("--svg", "--sheet")} ./talk")
       == refusal(2, "that would overwrite the script")
     expect read_file("talk") == talk
+  })
+}
+
+test "the sheet and the picture can't both be printed" with scenarios {
+  with_tool(() => {
+    expect run_command("animate - --sheet - --svg -", input: "0 1 Mia: hi\n")
+      == refusal(2, "--svg and --sheet have to go to different places")
   })
 }
 

@@ -144,6 +144,56 @@ test "with --follow-voice, the list has my own times, and the sounds that this f
   })
 }
 
+test "the sheet and the list describe the same film" with scenarios {
+  with_recording(paused_voices(), () => {
+    options = "--fps 10 --recording r.wav --follow-voice"
+    input = "0 0.4 Mia: Hi\n0.4 0.9 map\n1 1.3 too\n"
+    made = run_command("animate - --sheet - {options}", input: input)
+    expect made.exit_code == 0 and made.stdout == """
+      frame,seconds,face,mouth,eyes,brows,gaze,word
+      0,0.000,Mia,ajar,open,raised,ahead,Hi
+      1,0.100,Mia,open,open,raised,ahead,Hi
+      2,0.200,Mia,open,open,raised,ahead,Hi
+      3,0.300,Mia,wide,open,raised,ahead,Hi
+      4,0.400,Mia,closed,open,raised,ahead,map
+      5,0.500,Mia,rest,open,raised,ahead,map
+      6,0.600,Mia,rest,open,raised,ahead,map
+      7,0.700,Mia,rest,open,level,ahead,map
+      8,0.800,Mia,closed,open,level,ahead,map
+      9,0.900,Mia,rest,open,level,ahead,
+      10,1.000,Mia,teeth,open,level,ahead,too
+      11,1.100,Mia,pucker,open,level,ahead,too
+      12,1.200,Mia,pucker,open,level,ahead,too
+      13,1.300,Mia,rest,open,level,ahead,
+      14,1.400,Mia,rest,open,level,ahead,
+      15,1.500,Mia,rest,open,level,ahead,
+      16,1.600,Mia,rest,open,level,ahead,
+      17,1.700,Mia,rest,open,level,ahead,
+      18,1.800,Mia,rest,open,level,ahead,
+      19,1.900,Mia,rest,open,level,ahead,
+      20,2.000,Mia,rest,open,level,ahead,
+      21,2.100,Mia,rest,open,level,ahead,
+      22,2.200,Mia,rest,shut,level,ahead,
+      23,2.300,Mia,rest,open,level,ahead,
+      24,2.400,Mia,rest,open,level,ahead,
+      25,2.500,Mia,rest,open,level,ahead,
+      26,2.600,Mia,rest,open,level,ahead,
+      27,2.700,Mia,rest,open,level,ahead,
+      28,2.800,Mia,rest,open,level,ahead,
+      29,2.900,Mia,rest,open,level,ahead,
+
+      """
+
+    listed = run_command("sounds - {options}", input: input)
+    expect listed.exit_code == 0 and listed.stdout == """
+      0.000 0.400 Mia: Hi = HH AY
+      0.400 0.900 Mia: map = M AE P  # drops AE; not heard
+      1.000 1.300 Mia: too = T UW
+
+      """
+  })
+}
+
 test "a hush excuses no mistake in the script" with scenarios {
   (input, message) = each(
     ("0 0.8 Mia: hi\n0.6 1.2 there", "this face is still saying the word on line 1"),

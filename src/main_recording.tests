@@ -1,10 +1,12 @@
 // What `--recording` reads and refuses, and what it adds to the sheet and the list.
-import server/scenarios { read_file, read_file_bytes, run_command, write_file }
+import server/scenarios { CommandResult, read_file, read_file_bytes, run_command, write_file }
 import ./main { refusal, with_recording, with_tool }
 import ./script
 import ./wav_files { chunk, plain, riff, wav_file, wav_of_levels }
 
 const puppies = "0 0.2 Mia: puppy\n0.2 0.4 puppy\n0.4 0.6 I\n"
+const id3v1: Text = "TAG".pad_end(128)
+const id3v2: List<u8> = concat(["ID3", [3, 0, 0, 0, 0, 0, 16], List.filled(16, u8(0))])
 
 // This lasts 2.016 seconds. Its loudest sample is 90 from silence, so 4 is loud and 3 isn't.
 fn uneven_voices() -> List<u8> {
@@ -46,11 +48,17 @@ test "a bad recording exits with 2, and nothing is written" with scenarios {
   })
 }
 
+test "a recording may end in two tags, with zeros between them" with scenarios {
+  tagged = concat([wav_file(plain(), "&".repeat(256)), id3v2, List.filled(5, u8(0)), id3v1])
+  with_recording(tagged, () => {
+    expect run_command("sounds - --recording r.wav", input: "0 0.032 Mia: mm = M\n")
+      == CommandResult { stdout: "0.000 0.032 Mia: mm = M\n" }
+  })
+}
+
 test "a second take after a tag is refused, and nothing is written" with scenarios {
   first = wav_file(plain(), "&".repeat(256))
   second = wav_file(plain(), "(".repeat(256))
-  id3v1 = "TAG".pad_end(128)
-  id3v2 = concat(["ID3", [3, 0, 0, 0, 0, 0, 16], List.filled(16, u8(0))])
   both = each(concat([first, id3v1, second]), concat([first, id3v2, second, id3v1]))
   command = each("animate - --svg - --sheet out", "sounds -")
   with_recording(both, () => {

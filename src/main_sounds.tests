@@ -26,6 +26,21 @@ type Token = List<Symbol> where 1 <= it.size <= 2
 
 fn spell(token: Token) -> Text { token.map(symbol => symbol.text).join("") }
 
+test "the list has each word's guess or correction, in the script's order" with scenarios {
+  with_tool(() => {
+    input =
+      "2 3 Mr Owl: BBC\n0 1 mr  owl: read = r eh1 d\n1 2 “Read!”\n3 4 brr\nsay READ. = R IY D\n"
+    listed = run_command("sounds -", input: input)
+    expect listed.exit_code == 0 and listed.stdout == """
+      2.000 3.000 Mr Owl: BBC = B IY B IY S IY
+      0.000 1.000 Mr Owl: read = R EH D
+      1.000 2.000 Mr Owl: “Read!” = R IY D
+      3.000 4.000 Mr Owl: brr = B IY AA R AA R
+
+      """
+  })
+}
+
 test "a correction for CA, AI or do leaves can't, ain't and don't alone" with scenarios {
   with_tool(() => {
     listed = run_command("sounds -", input: """
