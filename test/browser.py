@@ -12,6 +12,8 @@ import zlib
 from collections import Counter
 from pathlib import Path
 
+from program import run
+
 # One face that makes all ten shapes, and speaks for long enough to blink.
 SCRIPT = "0.5 4 Mia: all = M AA AH IY AO UW S F L\n"
 WIDTH, HEIGHT = 280, 500
@@ -77,11 +79,6 @@ def colors(rows, x, y, width, height):
     return Counter(row[at:at + 3] for row in rows[y:y + height] for at in starts)
 
 
-def run(*arguments, script=SCRIPT):
-    command = [os.environ["PROGRAM"], *arguments]
-    return subprocess.run(command, input=script, check=True, capture_output=True, text=True).stdout
-
-
 # The chart has five shapes in a row, and each one's drawing is in a box of 100 by 70.
 shapes = "rest closed open ajar wide round pucker teeth bite tongue".split()
 chart = paint(run("chart"), 950, 760)
@@ -94,7 +91,7 @@ for shape in ("rest", "closed"):
 assert on_chart["closed"][LIPS] > 0 and on_chart["open"][INSIDE] > on_chart["ajar"][INSIDE] > 0
 
 # Paint one frame for each mouth and each kind of eyes, side by side, at the sheet's times.
-svg = run("animate", "-", "--svg", "-", "--sheet", "out.csv", "--fps", "25")
+svg = run("animate", "-", "--svg", "-", "--sheet", "out.csv", "--fps", 25, script=SCRIPT)
 rows = list(csv.DictReader(open("out.csv")))
 stills = [next(row for row in rows if row["mouth"] == shape) for shape in shapes]
 stills += [next(row for row in rows if row["eyes"] == eyes) for eyes in ("open", "half", "shut")]
@@ -126,7 +123,7 @@ assert wide_open > half > shut == 0, whites_of_eyes
 # Pause on every frame of some fast talk, both at the sheet's time and at the frame's exact start.
 talk = "".join(f"{at / 2} {(at + 1) / 2} Mia: so = M AA S IY F\n" for at in range(20))
 for fps in (10, 24, 25, 30, 120):
-    svg = run("animate", "-", "--svg", "-", "--sheet", "out.csv", "--fps", str(fps), script=talk)
+    svg = run("animate", "-", "--svg", "-", "--sheet", "out.csv", "--fps", fps, script=talk)
     rows = list(csv.DictReader(open("out.csv")))
     times = [float(row["seconds"]) for row in rows] + [at / fps for at in range(len(rows))]
     page = browse(f"""{svg}<script>onload = () => setTimeout(() => {{

@@ -1,7 +1,8 @@
 #!/usr/bin/env python3
 """Moves about in a film with sound in Chromium, by the bar and the arrow keys."""
 from devtools import Browser
-from screening import Film, chatter, write_wav
+from screening import Film, chatter
+from wav_files import write_wav
 
 
 def check_keys(browser, film):

@@ -1,11 +1,10 @@
 #!/usr/bin/env python3
 """Has Chromium measure the words in each balloon, and the name under each face."""
-import os
 import random
 import string
-import subprocess
 
 from devtools import Browser
+from program import run
 
 # How far the text may reach to either side. A balloon's outline is 3 wide, and 134 from its middle.
 HALF_WIDTHS = {"balloon": 132.5, "face": 140}
@@ -26,8 +25,7 @@ def show(browser, turns):
     """Opens a film in which each name says its phrase, and returns what's written in it."""
     script = "".join(f"{at / 100} {(at + 1) / 100} {name}: {word} = AA\n"
                      for name, phrase in turns for at, word in enumerate(phrase.split()))
-    subprocess.run([os.environ["PROGRAM"], "animate", "-", "--svg", "film.svg", "--fps", "1"],
-                   input=script.encode(), check=True)
+    run("animate", "-", "--svg", "film.svg", "--fps", 1, script=script)
     browser.open("film.svg")
 
     # Shrunk to fit the window, this many faces would have letters too small to measure.

@@ -2,9 +2,10 @@
 """Names one file for two purposes, in every way, and checks that nothing is lost."""
 import itertools
 import os
-import subprocess
-import wave
 from pathlib import Path
+
+from program import launch
+from wav_files import write_wav
 
 SCRIPT = "0 0.5 Mia: me\n"
 NAMES = ["same", "./same", "symbolic", "hard"]
@@ -17,14 +18,13 @@ os.symlink("same", "symbolic")
 os.link("same", "hard")
 
 
-def run(*arguments, stdin="same", stdout="same"):
+def exit_code(*arguments, stdin="same", stdout="same"):
     with open(stdin) as source, open(stdout, "a") as sink:
-        command = [os.environ["PROGRAM"], *arguments]
-        return subprocess.run(command, stdin=source, stdout=sink, stderr=subprocess.PIPE).returncode
+        return launch(*arguments, stdin=source, stdout=sink).returncode
 
 
 def animate(*arguments, **streams):
-    return run("animate", *arguments, **streams)
+    return exit_code("animate", *arguments, **streams)
 
 
 def check_refused(*arguments):
@@ -48,13 +48,11 @@ for script, output in itertools.product(INPUTS, ("out", "-", "/dev/stdout")):
 assert animate("-", "--sheet", "-", stdin=os.devnull, stdout=os.devnull) == 1
 
 # The recording is as safe as the script, and `sounds` won't print into it.
-with wave.open("same", "wb") as sound:
-    sound.setparams((1, 2, 8000, 0, "NONE", ""))
-    sound.writeframes(bytes(16000))
+write_wav(bytes(16000), "same", bits=16)
 recorded = Path("same").read_bytes()
 commands = [("animate", option, output) for option in ("--svg", "--sheet") for output in OUTPUTS]
 for recording in INPUTS:
     for command in commands + [("sounds",)]:
-        assert run(*command, "talk", "--recording", recording) == 2, (command, recording)
+        assert exit_code(*command, "talk", "--recording", recording) == 2, (command, recording)
         assert all(Path(name).read_bytes() == recorded for name in NAMES), (command, recording)
     assert animate("talk", "--svg", "-", "--recording", recording, stdout="out") == 0, recording

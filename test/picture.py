@@ -1,14 +1,13 @@
 #!/usr/bin/env python3
 """Plays the built program's SVG, and compares what can be seen on every frame with the sheet."""
 import csv
-import os
 import re
-import subprocess
 import xml.etree.ElementTree as xml
 from decimal import Decimal
 from pathlib import Path
 
 from player import Player, tag
+from program import run
 
 WALK = Path(__file__).resolve().parent.parent / "examples" / "walk.txt"
 PEN = {
@@ -28,11 +27,6 @@ QUARREL = """cast Al, Bo, Cy, Di
 0.9 1.9 laughing?
 1.7 2.5 Bo: me
 """
-
-
-def run(*arguments):
-    command = [os.environ["PROGRAM"], *map(str, arguments)]
-    return subprocess.run(command, check=True, capture_output=True, text=True).stdout
 
 
 def chart_drawings():

@@ -8,11 +8,6 @@ test "$(wc -l < talk.csv)" -eq 97
 grep -q '^0,0.000,Mia,closed' talk.csv
 "$PROGRAM" chart | grep -q "as in father"
 
-# The script is safe when it comes through standard input, too.
-cp talk.txt before.txt
-"$PROGRAM" animate - --svg talk.txt < talk.txt || test $? -eq 2
-cmp talk.txt before.txt
-
 # Every command exits with 3 if what it prints is lost.
 if [ -c /dev/full ]; then
   for command in "animate talk.txt --svg -" "animate talk.txt --sheet -" "sounds talk.txt" chart; do

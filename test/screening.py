@@ -1,9 +1,7 @@
 """Makes a film with sound, opens it in a browser, and reads back what that shows."""
 import csv
-import os
-import struct
-import subprocess
-from pathlib import Path
+
+from program import run
 
 # Reads each face's pose from where its parts are, along with the time that the sound has reached.
 PROBE = """
@@ -41,13 +39,6 @@ async function nextPainting() {
 """
 
 
-def write_wav(data, rate=8000, channels=1, bits=8, tag=1):
-    block = channels * bits // 8
-    Path("voices.wav").write_bytes(struct.pack(
-        "<4sI8sIHHIIHH4sI", b"RIFF", 36 + len(data), b"WAVEfmt ", 16,
-        tag, channels, rate, rate * block, block, bits, b"data", len(data)) + data)
-
-
 def chatter(start, end, faces=2):
     """Returns a script in which the faces take turns, and a mouth changes every few frames."""
     return "".join(f"{at / 2} {(at + 1) / 2} Face {at % faces}: so = M AA S IY F\n"
@@ -58,9 +49,8 @@ class Film:
     """The film of this script and voices.wav, open in the browser."""
 
     def __init__(self, browser, script, fps=24):
-        subprocess.run(
-            [os.environ["PROGRAM"], "animate", "-", "--recording", "voices.wav", "--fps", str(fps),
-             "--svg", "film.svg", "--sheet", "film.csv"], input=script, text=True, check=True)
+        run("animate", "-", "--recording", "voices.wav", "--fps", fps,
+            "--svg", "film.svg", "--sheet", "film.csv", script=script)
         self.browser, self.fps, self.sheet = browser, fps, {}
         for row in csv.DictReader(open("film.csv")):
             pose = ",".join(row[part] for part in ("mouth", "eyes", "brows", "gaze"))

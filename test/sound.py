@@ -3,7 +3,8 @@
 import struct
 
 from devtools import Browser
-from screening import Film, chatter, write_wav
+from screening import Film, chatter
+from wav_files import write_wav
 
 # Gives the latest value that the browser has played on each channel.
 LISTEN = """
@@ -44,7 +45,7 @@ def check_playing(browser):
 
 def check_encodings(browser):
     """Each recording stays at a half on the left, and at minus a quarter on any right."""
-    for tag, bits, rate, sample in (
+    for code, bits, rate, sample in (
         (1, 8, 8000, bytes([192])),
         (1, 16, 11025, struct.pack("<hh", 2**14, -2**13)),
         (1, 24, 96000, bytes.fromhex("000040 0000e0")),
@@ -52,7 +53,7 @@ def check_encodings(browser):
         (3, 32, 192000, struct.pack("<ff", 0.5, -0.25)),
     ):
         channels = len(sample) * 8 // bits
-        write_wav(sample * (3 * rate + 1), rate, channels, bits, tag)
+        write_wav(sample * (3 * rate + 1), rate=rate, channels=channels, bits=bits, code=code)
         Film(browser, chatter(0, 1))
         browser.click((1, 1))  # A page may only make sound once it has been touched.
         browser.evaluate(LISTEN)
@@ -66,7 +67,7 @@ def check_encodings(browser):
 def check_five_minutes(browser):
     """Each second has its own value, so what's heard says how far the sound has really come."""
     seconds = (struct.pack("<hh", second % 16 * 2048, second // 16 * 1024) for second in range(300))
-    write_wav(b"".join(sample * 44100 for sample in seconds), 44100, channels=2, bits=16)
+    write_wav(b"".join(sample * 44100 for sample in seconds), rate=44100, channels=2, bits=16)
     film = Film(browser, chatter(0, 299, faces=6))
     film.check_paused_at(0)
     browser.click((1, 1))
