@@ -2,27 +2,19 @@
 """Has Chromium paint the built program's SVG, and compares the pixels with the sheet."""
 import csv
 import json
-import os
 import re
-import shutil
 import struct
-import subprocess
-import sys
 import zlib
 from collections import Counter
 from pathlib import Path
 
+import chromium
 from program import run
 
 # One face that makes all ten shapes, and speaks for long enough to blink.
 SCRIPT = "0.5 4 Mia: all = M AA AH IY AO UW S F L\n"
 WIDTH, HEIGHT = 280, 500
 INSIDE, TONGUE, LIPS, WHITE = map(bytes.fromhex, ("6b1d2c", "f0838c", "d9646c", "ffffff"))
-
-CHROMIUM = shutil.which("chromium")
-if CHROMIUM is None:
-    Path(os.environ["SKIP_FILE"]).write_text("Chromium isn't installed")
-    sys.exit(0)
 
 
 def paeth(left, above, corner):
@@ -61,11 +53,8 @@ def read_png(path):
 
 def browse(page, *options):
     Path("page.html").write_text(f"<!doctype html>{page}")
-    return subprocess.run(
-        [CHROMIUM, "--headless", "--no-sandbox", "--disable-gpu", "--hide-scrollbars",
-         "--disable-background-networking", "--force-color-profile=srgb",
-         f"--user-data-dir={Path('profile').resolve()}", *options, "page.html"],
-        check=True, capture_output=True, text=True, timeout=120).stdout
+    return chromium.output_of(
+        "--hide-scrollbars", "--force-color-profile=srgb", *options, "page.html")
 
 
 def paint(body, width, height):

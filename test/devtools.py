@@ -1,27 +1,16 @@
 """Drives Chromium with real keys and clicks, by its DevTools protocol over a pair of pipes."""
 import json
-import os
-import shutil
-import subprocess
-import sys
 import time
 from pathlib import Path
+
+import chromium
 
 
 class Browser:
     def __enter__(self):
-        chromium = shutil.which("chromium")
-        if chromium is None:
-            Path(os.environ["SKIP_FILE"]).write_text("Chromium isn't installed")
-            sys.exit(0)
-
         # Chromium reads the protocol from descriptor 3, and writes it to 4.
-        self.process = subprocess.Popen(
-            ["sh", "-c", 'exec "$@" 3<&0 4>&1 </dev/null >/dev/null 2>&1', "sh", chromium,
-             "--headless", "--no-sandbox", "--disable-gpu", "--disable-background-networking",
-             "--mute-audio", "--remote-debugging-pipe",
-             f"--user-data-dir={Path('profile').resolve()}"],
-            stdin=subprocess.PIPE, stdout=subprocess.PIPE)
+        self.process = chromium.start("--mute-audio", "--remote-debugging-pipe",
+                                      redirections="3<&0 4>&1 </dev/null >/dev/null")
         self.calls, self.unread, self.session = 0, b"", {}
         tab = self.call("Target.createTarget", url="about:blank")
         self.session = self.call("Target.attachToTarget", flatten=True, **tab)
