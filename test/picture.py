@@ -1,13 +1,13 @@
 #!/usr/bin/env python3
-"""Plays the built program's SVG, and compares what can be seen on every frame with the sheet."""
+"""Reads the built program's SVG, and compares what can be seen on every frame with the sheet."""
 import csv
 import re
 import xml.etree.ElementTree as xml
 from decimal import Decimal
 from pathlib import Path
 
-from player import Player, tag
 from program import run
+from svg_reader import SvgReader, tag
 
 WALK = Path(__file__).resolve().parent.parent / "examples" / "walk.txt"
 PEN = {
@@ -34,7 +34,7 @@ def chart_drawings():
     chart = xml.fromstring(run("chart"))
     drawings = {}
     for cell in chart.findall("{*}g"):
-        drawings[cell.find("{*}text").text] = Player(chart).inside(cell.find("{*}g"))
+        drawings[cell.find("{*}text").text] = SvgReader(chart).inside(cell.find("{*}g"))
     return drawings
 
 
@@ -49,37 +49,37 @@ def part(face, name):
     return found
 
 
-def check_mouth(player, face, frame, row):
+def check_mouth(reader, face, frame, row):
     # On the chart, a drawing's own group has the pen that the picture sets once for everything.
-    seen = player.inside(part(face, "mouth"), frame, style=PEN)
+    seen = reader.inside(part(face, "mouth"), frame, style=PEN)
     assert seen == DRAWINGS[row["mouth"]], row
 
 
-def check_eyes(player, face, frame, row):
+def check_eyes(reader, face, frame, row):
     eyes = part(face, "eyes")
-    lids = player.inside(eyes, frame)
+    lids = reader.inside(eyes, frame)
     skin = {"fill": eyes.get("fill")}
-    assert lids == player.inside(part(eyes, row["eyes"]), style=skin), row
+    assert lids == reader.inside(part(eyes, row["eyes"]), style=skin), row
     assert bool(lids) == (row["eyes"] != "open"), row
     assert any(lid.tag == "circle" for lid in lids) == (row["eyes"] == "shut"), row
 
-    [brows] = player.inside(part(face, "brows"), frame)
+    [brows] = reader.inside(part(face, "brows"), frame)
     assert ("raised" if brows.y < 0 else "level") == row["brows"], row
 
-    pupils = [each for each in player.inside(part(face, "gaze"), frame) if each.tag == "circle"]
+    pupils = [each for each in reader.inside(part(face, "gaze"), frame) if each.tag == "circle"]
     [x] = {pupil.x for pupil in pupils}
     assert ("left" if x < 0 else "right" if x > 0 else "ahead") == row["gaze"], row
-    turn, _ = player.offset(face.find("{*}g/{*}animateTransform/.."), frame)
+    turn, _ = reader.offset(face.find("{*}g/{*}animateTransform/.."), frame)
     assert (turn < 0, turn > 0) == (x < 0, x > 0), row
 
 
-def check_words(player, face, frame, row, words, middle):
+def check_words(reader, face, frame, row, words, middle):
     """The balloon has the latest word, and goes half a second after that word ends."""
     begun = [(end, text) for start, end, text in words if start < middle]
     end, text = begun[-1] if begun else (-1, "")
     assert row["word"] == (text if middle <= end else ""), row
 
-    seen = player.inside(part(face, "words"), frame)
+    seen = reader.inside(part(face, "words"), frame)
     if middle <= end + Decimal("0.5"):
         assert [figure.tag for figure in seen] == ["path", "text"], row
         assert text.replace("*", "") in seen[1].text.split(), row
@@ -91,13 +91,13 @@ def check_film(script, names, seconds, fps):
     run("animate", script, "--svg", "out.svg", "--sheet", "out.csv", "--fps", fps)
     rows = list(csv.DictReader(open("out.csv", encoding="utf-8-sig")))
     svg = xml.parse("out.svg").getroot()
-    player = Player(svg, seconds, fps)
+    reader = SvgReader(svg, seconds, fps)
     assert [tag(child) for child in svg] == ["clipPath", "rect", "rect", "g"]
     assert svg[-1].attrib == PEN
 
     faces = svg.findall(".//*[@class='face']")
     assert [face.find("{*}text").text for face in faces] == names
-    lefts = [player.offset(face, 0)[0] - 140 for face in faces]
+    lefts = [reader.offset(face, 0)[0] - 140 for face in faces]
     assert lefts == list(range(0, int(svg.get("viewBox").split()[2]), 280))
 
     for name, face in zip(names, faces):
@@ -106,9 +106,9 @@ def check_film(script, names, seconds, fps):
         words = timed_words(script, name)
         for frame, row in enumerate(own):
             assert int(Decimal(row["seconds"]) * fps) == frame
-            check_mouth(player, face, frame, row)
-            check_eyes(player, face, frame, row)
-            check_words(player, face, frame, row, words, Decimal(2 * frame + 1) / (2 * fps))
+            check_mouth(reader, face, frame, row)
+            check_eyes(reader, face, frame, row)
+            check_words(reader, face, frame, row, words, Decimal(2 * frame + 1) / (2 * fps))
     return rows
 
 

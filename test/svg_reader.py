@@ -1,4 +1,4 @@
-"""Works out what the program's SVG shows on a frame. It refuses any part of SVG that it can't play,
+"""Works out what the program's SVG shows on a frame. It refuses any part of SVG that it can't read,
 so that nothing is hidden, moved or revealed without its knowing."""
 import functools
 import re
@@ -51,7 +51,7 @@ def heights(figure):
     return min(ys), max(ys)
 
 
-class Player:
+class SvgReader:
     def __init__(self, svg, seconds=1, fps=1):
         self.windows = {f"url(#{clip.get('id')})": clip for clip in svg.findall("{*}clipPath")}
         self.places = {}
