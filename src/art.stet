@@ -170,6 +170,6 @@ pub fn balloon(text: Str) -> Html {
   """
     <path d="M-114-34H114Q134-34 134-14V0Q134 20 114 20H62L38 42L42 20H-114Q-134 20-134 0V-14
       Q-134-34-114-34Z" fill="#fff" stroke-width="3"/>
-    {lettering.draw(text, :normal, room: 256, y: 0, color: "#33262b")}
+    {lettering.draw(text, :normal, room: lettering.balloon_room, y: 0, color: "#33262b")}
     """
 }

@@ -1,12 +1,11 @@
 // Says which words go with each frame: one word for the sheet, and a few for a speech balloon.
 import unicode
+import ./lettering { balloon_columns }
 import ./lips
+import ./punctuation
 import ./script { Word }
 import ./spelling
 import ./timing { Fps, Millis, closing_pause, nearest_frame }
-import ./punctuation
-
-const balloon_columns = 22
 
 pub data Caption { text: Text, start: Millis, end: Millis }
 

@@ -1,10 +1,10 @@
 // Decides when a face blinks and when it raises its brows.
 import random
 import unicode
+import ./punctuation
 import ./script { Word }
 import ./spelling
 import ./timing { Fps, nearest_frame }
-import ./punctuation
 
 pub type Eyes = open | half | shut
 pub type Brows = level | raised

@@ -5,6 +5,22 @@ import unicode
 
 pub type Weight = normal | bold
 
+// A balloon's words are fitted to it in three steps:
+// 1. captions.stet gives it as many as make `balloon_columns`, counted as a terminal would.
+// 2. Those columns decide the font's `usual_size`. That's 19 for a full balloon, whose words then
+//    take 251 of the picture's units if each letter is 0.6 of the size wide.
+// 3. If the letters' own widths come to more than `balloon_room` units, the font shrinks further.
+pub const balloon_columns = 22
+
+// The outline that art.balloon draws is 268 units wide, so this leaves 6 on each side.
+pub const balloon_room = 256
+
+const largest_size = 22
+
+// The most that a line's columns times its font's size may come to. With letters 0.6 of the size
+// wide, that's 252 units, which fits in a balloon or under a face.
+const size_budget = 420
+
 // The widths of these letters in Arial and Helvetica, normal and then bold.
 const width_rows: List<(Text, Int, Int)> = [
   ("'", 19, 24),
@@ -84,25 +100,39 @@ fn text_width(text: Str, weight: Weight) -> Width {
   total
 }
 
-// Draws the text around x = 0, within `room` units. Long or wide text gets smaller letters, though
-// never of size 0, which would hide it. If it might still overflow, it's held to its likely width.
+// This ignores the table of widths, so that lines of one length have one size, whatever their
+// letters. The table alone would give narrow letters a larger font than wide ones.
+fn usual_size(text: Str) -> Int {
+  min(largest_size, size_budget / max(unicode.display_width(text), 1))
+}
+
+// If there's a `held_length`, the viewer squeezes or stretches the text to that many units.
+data Fit { size: Int, held_length: Int? }
+
+// Wide text gets smaller letters than usual, though never of size 0, which would hide it. If it
+// might still overflow, it's held to its likely width.
+fn fit_within(room: Size, text: Str, weight: Weight) -> Fit {
+  width = text_width(text, weight)
+  size = max(min(usual_size(text), room * 100 / max(width.likely, 1)), 1)
+  if width.most * size <= room * 100 { return Fit { size, held_length: none } }
+  Fit { size, held_length: min(width.likely * size / 100, room) }
+}
+
+// Draws the text around x = 0, within `room` units.
 pub fn draw(written: Str, weight: Weight, room: Size, y: Int, color: Str) -> Html {
   // What's measured has to be what's shown. SVG shows a run of spaces as one, and can't hold a
   // vertical tab.
   text = written.replace("\u{b}", " ").words().list().join(" ")
-  width = text_width(text, weight)
-  usual_size = min(22, 420 / max(unicode.display_width(text), 1))
-  size = max(min(usual_size, room * 100 / max(width.likely, 1)), 1)
-  if width.most * size <= room * 100 {
-    return """
-      <text y="{y}" fill="{color}" stroke="none" font-weight="{weight.name}"
-        font-size="{size}">{text}</text>
-      """
-  }
+  fit = fit_within(room, text, weight)
 
-  length = min(width.likely * size / 100, room)
+  // An attribute that's none is left out, so the size is written only once. Held text has it before
+  // the SVG's line break, and other text after.
+  held_size = fit.held_length.map(_ => fit.size)
+  other_size = if fit.held_length is none { fit.size } else { none }
+  adjustment = fit.held_length.map(_ => "spacingAndGlyphs")
   """
-    <text y="{y}" fill="{color}" stroke="none" font-weight="{weight.name}" font-size="{size}"
-      textLength="{length}" lengthAdjust="spacingAndGlyphs">{text}</text>
+    <text y="{y}" fill="{color}" stroke="none" font-weight="{weight.name}" font-size="{held_size}"
+      textLength="{fit.held_length}" lengthAdjust="{adjustment}"
+      font-size="{other_size}">{text}</text>
     """
 }
