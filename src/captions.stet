@@ -4,7 +4,6 @@ import ./lettering { balloon_columns }
 import ./lips
 import ./punctuation
 import ./script { Word }
-import ./spelling
 import ./timing { Fps, Millis, closing_pause, nearest_frame }
 
 pub data Caption { text: Text, start: Millis, end: Millis }

@@ -3,7 +3,6 @@ import random
 import unicode
 import ./punctuation
 import ./script { Word }
-import ./spelling
 import ./timing { Fps, nearest_frame }
 
 pub type Eyes = open | half | shut
