@@ -20,8 +20,8 @@ README.md defines a *hold*, a *closure*, a *hush* and a *piece*, and lists the p
 7. A face that's listening looks toward the one that's speaking.
 8. If a word has half a hold, rounded up, for each closure, and a hold between each two, each
    closure is seen by itself, for at least that half hold.
-9. What `sounds` prints reads back, remarks and all, with the same speaker, times and sounds for
-   each word. It doesn't keep the cast.
+9. What `sounds` prints reads back, remarks and all, with the same speakers, times, words and
+   sounds. It may lose the faces' order and the silent listeners.
 10. Playing, paused or just moved, the picture shows the sheet's poses for the moment that the sound
     has reached, however long the film.
 11. The program never cuts off or overwrites the recording, and leaves out no sound and no word's

@@ -141,7 +141,8 @@ about what's heard, and lists the sounds that this film drops:
 - `say -x` and `say No.` also reach "x" and "no". Correct such a word on its own line instead.
 - `say Jean-Luc` misses that name if it's typed with another kind of hyphen.
 - Of the dashes before a number, the hyphens U+2010 and U+2011, the figure dash and the em dash are
-  ignored, so `say 5` also reaches "—5". For a minus sign, use a plain hyphen or an en dash.
+  ignored, as are some rarer ones, so `say 5` also reaches "—5". For a minus sign, use a plain
+  hyphen or an en dash.
 
 **Stress and balloons**
 - `thir*teen*` leaves a star in the balloon, which shows `thir*teen`.
